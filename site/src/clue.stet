@@ -1,0 +1,82 @@
+// The clues that a step can cite, and what it means to obey one.
+import json { Json }
+import ./grid { Cell, Digit, Grid, Position, Side, column_letter }
+
+// A row or a column. Puzzlers call either one a house.
+pub type House = row(Position) | column(Position)
+pub House is Json
+
+pub type Clue = house(House) | sign(smaller: Cell, larger: Cell) | dot(Cell, Cell)
+pub Clue is Json
+
+pub fn House.has(self, cell: Cell) -> Bool {
+  match self {
+    :row(row) => cell.row == row
+    :column(column) => cell.column == column
+  }
+}
+
+pub fn House.cell(self, position: Position) -> Cell {
+  match self {
+    :row(row) => Cell { row, column: position }
+    :column(column) => Cell { row: position, column }
+  }
+}
+
+pub fn House.cells(self, side: Side) -> List<Cell> { List.filled_by(side, i => @cell(i)) }
+
+pub fn House.label(self) -> Text {
+  match self {
+    :row(row) => "row {row + 1}"
+    :column(column) => "column {column_letter(column)}"
+  }
+}
+
+pub fn houses_of(cell: Cell) -> List<House> { [:row(cell.row), :column(cell.column)] }
+
+pub fn Clue.cells(self, side: Side) -> List<Cell> {
+  match self {
+    :house(house) => house.cells(side)
+    :sign(a, b) | :dot(a, b) => [a, b]
+  }
+}
+
+pub fn Clue.label(self) -> Text {
+  match self {
+    :house(house) => house.label()
+    :sign(smaller, larger) => "{smaller.label()} < {larger.label()}"
+    :dot(a, b) => "{a.label()} ○ {b.label()}"
+  }
+}
+
+// The rules of the puzzle. A grid obeys a clue only once all of the clue's cells are filled.
+pub spec fn obeys(grid: Grid, clue: Clue) -> Bool {
+  match clue {
+    :house(house) => every i in 0..grid.side {
+      grid.at(house.cell(i)) is not none
+        and every j in 0..i { grid.at(house.cell(j)) != grid.at(house.cell(i)) }
+    }
+    :sign(a, b) => grid.at(a) is some(x) and grid.at(b) is some(y) and x < y
+    :dot(a, b) => grid.at(a) is some(x) and grid.at(b) is some(y) and (x == y + 1 or y == x + 1)
+  }
+}
+
+// Whether the numbers that are already written go against the clue. Blanks never do.
+pub fn Clue.is_broken(self, grid: Grid) -> Bool {
+  match self {
+    :house(house) => has_repeat(grid, house)
+    :sign(a, b) => grid.at(a) is some(x) and grid.at(b) is some(y) and x >= y
+    :dot(a, b) => grid.at(a) is some(x) and grid.at(b) is some(y) and (x - y).abs() != 1
+  }
+}
+
+fn has_repeat(grid: Grid, house: House) -> Bool {
+  for i in 0..grid.side {
+    digit = grid.at(house.cell(i)) else continue
+    for j in 0..i {
+      if grid.at(house.cell(j)) == digit { return true }
+    }
+  }
+
+  false
+}
