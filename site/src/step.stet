@@ -1,0 +1,36 @@
+// One placement, and what it means for it to follow from the clues that it cites.
+import json { Json }
+import ./clue { Clue }
+import ./grid { Cell, Digit, Grid }
+import ./search { complete, is_completion }
+
+pub data Step { cell: Cell, digit: Digit, cites: List<Clue> }
+pub Step is Json
+
+// A counterexample keeps the numbers already on the grid and obeys every cited clue, and yet has
+// another number in the step's cell.
+pub spec fn is_counterexample(filling: Grid, grid: Grid, step: Step) -> Bool {
+  is_completion(filling, grid, step.cites)
+    and filling.at(step.cell) is some(digit)
+    and digit != step.digit
+}
+
+pub spec fn follows(grid: Grid, step: Step) -> Bool {
+  every filling: Grid { not is_counterexample(filling, grid, step) }
+}
+
+pub fn find_counterexample(grid: Grid, step: Step) -> Grid? {
+  claim (result is none) == follows(grid, step)
+  claim if result is some(filling) { is_counterexample(filling, grid, step) }
+
+  for digit in 1..=grid.side {
+    invariant every filling: Grid {
+      if is_counterexample(filling, grid, step) { (filling.at(step.cell) else 1) >= digit }
+    }
+
+    if digit == step.digit or (grid.at(step.cell) else digit) != digit { continue }
+    if complete(grid.with_digit(step.cell, digit), step.cites) is some(filling) { return filling }
+  }
+
+  none
+}
