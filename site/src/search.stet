@@ -32,6 +32,22 @@ pub fn complete(grid: Grid, clues: [Clue]) -> Grid? {
   none
 }
 
+// Completes the grid on the supposition that the cell holds the digit.
+pub fn suppose(grid: Grid, clues: [Clue], cell: Cell, digit: Digit) -> Grid? {
+  claim if result is some(filling) {
+    is_completion(filling, grid, clues) and filling.at(cell) == digit
+  }
+
+  claim if result is none {
+    every filling: Grid {
+      not is_completion(filling, grid, clues) or filling.at(cell) != digit
+    }
+  }
+
+  if digit > grid.side or (grid.at(cell) else digit) != digit { return none }
+  complete(grid.with_digit(cell, digit), clues)
+}
+
 // The blanks that the clues touch, once for each clue that does.
 pub fn blanks_under(grid: Grid, clues: [Clue]) -> List<Cell> {
   clues.flat_map(clue => clue.cells(grid.side)).filter(cell => grid.is_blank(cell))

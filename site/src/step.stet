@@ -2,7 +2,7 @@
 import json { Json }
 import ./clue { Clue }
 import ./grid { Cell, Digit, Grid }
-import ./search { complete, is_completion }
+import ./search { is_completion, suppose }
 
 pub data Step { cell: Cell, digit: Digit, cites: List<Clue> }
 pub Step is Json
@@ -28,8 +28,8 @@ pub fn find_counterexample(grid: Grid, step: Step) -> Grid? {
       if is_counterexample(filling, grid, step) { (filling.at(step.cell) else 1) >= digit }
     }
 
-    if digit == step.digit or (grid.at(step.cell) else digit) != digit { continue }
-    if complete(grid.with_digit(step.cell, digit), step.cites) is some(filling) { return filling }
+    if digit == step.digit { continue }
+    if suppose(grid, step.cites, step.cell, digit) is some(filling) { return filling }
   }
 
   none
