@@ -17,6 +17,9 @@ pub fn column_letter(column: Position) -> Str { ["A", "B", "C", "D", "E", "F"][c
 
 fn Cell.index(self) -> Int { @row * max_side + @column }
 
+pub data Mark { cell: Cell, digit: Digit }
+pub Mark is Json
+
 // Every grid has room for the largest side, so that any cell can be looked up in any grid.
 pub type Grid { pub readonly side: Side, squares: List<Digit?> }
   claim @squares.size == max_side * max_side
