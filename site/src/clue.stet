@@ -34,6 +34,11 @@ pub fn House.label(self) -> Text {
 
 pub fn houses_of(cell: Cell) -> List<House> { [:row(cell.row), :column(cell.column)] }
 
+pub fn house_clues(side: Side) -> List<Clue> {
+  rows = List.filled_by(side, i => Clue.house(:row(i)))
+  rows + List.filled_by(side, i => Clue.house(:column(i)))
+}
+
 pub fn Clue.cells(self, side: Side) -> List<Cell> {
   match self {
     :house(house) => house.cells(side)

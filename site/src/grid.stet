@@ -57,3 +57,17 @@ pub fn Grid.cells(self) -> List<Cell> {
 }
 
 pub fn Grid.blanks(self) -> List<Cell> { @cells().filter(cell => @is_blank(cell)) }
+
+pub fn Grid.has(self, cell: Cell) -> Bool { cell.row < @side and cell.column < @side }
+
+pub fn Grid.is_full(self) -> Bool {
+  claim result == every cell: Cell { not @has(cell) or not @is_blank(cell) }
+
+  for row in 0..@side {
+    for column in 0..@side {
+      if @is_blank(Cell { row, column }) { return false }
+    }
+  }
+
+  true
+}

@@ -4,8 +4,15 @@ import ./clue { Clue }
 import ./grid { Cell, Digit, Grid }
 import ./search { is_completion, suppose }
 
+// Without a limit, any right answer would follow from citing the whole puzzle.
+pub const max_cites = 5
+
 pub data Step { cell: Cell, digit: Digit, cites: List<Clue> }
 pub Step is Json
+
+pub fn Step.cites_fairly(self, clues: [Clue]) -> Bool {
+  @cites.size <= max_cites and @cites.all(clue => clues.has(clue))
+}
 
 // A counterexample keeps the numbers already on the grid and obeys every cited clue, and yet has
 // another number in the step's cell.

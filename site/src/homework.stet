@@ -1,0 +1,62 @@
+// A piece of homework that keeps the game's promises. Anything may propose one, but the only way to
+// make one is through the checks here.
+import ./clue { Clue }
+import ./grid { Grid }
+import ./search { complete, is_completion }
+import ./slip { Slip }
+import ./step { follows, is_counterexample }
+import ./working { Working }
+
+// A sound way to the end of a puzzle.
+pub type Answer { pub readonly clues: List<Clue>, pub readonly working: Working }
+  claim every i in 0..@working.lines.size { follows(@working.before(i), @working.step(i)) }
+  claim @working.cites_fairly(@clues)
+  claim @working.end().is_full() and is_completion(@working.end(), @working.before(0), @clues)
+
+pub fn Answer.checked(clues: [Clue], working: Working) -> Answer? {
+  for i in 0..working.lines.size {
+    if not working.is_sound_at(i) { return none }
+  }
+
+  if not working.cites_fairly(clues) { return none }
+  if not working.end().is_full() or complete(working.end(), clues) != working.end() { return none }
+  Answer { clues, working }
+}
+
+pub type Homework {
+  pub readonly working: Working,
+  pub readonly slip_at: Int,
+  pub readonly slip: Slip,
+  // This takes over from just before the slip.
+  pub readonly answer: Answer,
+}
+  claim 0 <= @slip_at < @working.lines.size
+  claim every i in 0..@working.lines.size {
+    i == @slip_at or follows(@working.before(i), @working.step(i))
+  }
+  claim any filling: Grid {
+    is_counterexample(filling, @working.before(@slip_at), @working.step(@slip_at))
+  }
+  claim @working.cites_fairly(@answer.clues)
+  claim @answer.working.before(0) == @working.before(@slip_at)
+
+pub fn Homework.checked(working: Working, slip: Slip, answer: Answer) -> Homework? {
+  slip_at = try working.lines.find(slip.argument)
+  for i in 0..working.lines.size {
+    if i != slip_at and not working.is_sound_at(i) { return none }
+  }
+
+  if working.is_sound_at(slip_at) or not working.cites_fairly(answer.clues) { return none }
+  if answer.working.before(0) != working.before(slip_at) { return none }
+  Homework { working, slip_at, slip, answer }
+}
+
+pub fn Homework.printed(self) -> read Grid { @working.before(0) }
+
+pub fn Homework.solution(self) -> read Grid { @answer.working.end() }
+
+// Whether the slip happens to give the right number.
+pub fn Homework.is_lucky(self) -> Bool {
+  step = @working.step(@slip_at)
+  @solution().at(step.cell) == step.digit
+}

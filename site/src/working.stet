@@ -1,0 +1,42 @@
+// A written solution: its lines, and the grid as it stood before each.
+import ./argument { Argument }
+import ./clue { Clue }
+import ./grid { Cell, Grid }
+import ./search { keeps }
+import ./step { Step, find_counterexample }
+
+spec fn is_written_in(before: Grid, step: Step, after: Grid) -> Bool {
+  after.side == before.side
+    and before.is_blank(step.cell)
+    and after.at(step.cell) == step.digit
+    and every cell: Cell { cell == step.cell or after.at(cell) == before.at(cell) }
+}
+
+pub type Working { pub readonly lines: List<Argument>, grids: List<Grid> }
+  claim @grids.size == @lines.size + 1
+  claim every i in 0..@lines.size { is_written_in(@grids[i], @lines[i].step, @grids[i + 1]) }
+  claim every i in 0..@grids.size { keeps(@grids[@lines.size], @grids[i]) }
+
+pub fn Working.new(start: Grid) -> Working { Working { lines: [], grids: [start] } }
+
+pub fn Working.step(self, line: Int) -> read Step { @lines[line].step }
+
+pub fn Working.before(self, line: Int) -> read Grid { @grids[line] }
+
+pub fn Working.end(self) -> read Grid { @grids[@lines.size] }
+
+pub fn Working.add(edit self, argument: Argument) {
+  require @end().is_blank(argument.step.cell)
+
+  after = @end().with_digit(argument.step.cell, argument.step.digit)
+  @grids.push(after)
+  @lines.push(argument)
+}
+
+pub fn Working.is_sound_at(self, line: Int) -> Bool {
+  find_counterexample(@before(line), @step(line)) is none
+}
+
+pub fn Working.cites_fairly(self, clues: [Clue]) -> Bool {
+  @lines.all(line => line.step.cites_fairly(clues))
+}
