@@ -49,7 +49,13 @@ pub fn Slip.is_fair(self, grid: Grid, clues: [Clue]) -> Bool {
 // The facts leave two digits for the cell, and the pupil finds a bad reason to drop one.
 fn losing_a_rival(grid: Grid, facts: [Fact], digit: Digit, missed: Mark) -> List<Slip> {
   hasty = argue(missed.cell, digit, :only_number(essential(grid, facts)))
-  var slips: List<Slip> = [Slip { kind: :overlooked_number, argument: hasty, missed }]
+  var slips = List<Slip>()
+
+  // Miscounting a single house would fool nobody.
+  if hasty.step.cites is not [:house(_)] {
+    slips.push(Slip { kind: :overlooked_number, argument: hasty, missed })
+  }
+
   for i, fact in facts {
     others = essential(grid, facts[..i] + facts[i + 1..])
     if would_guarantee(grid, digit, fact) and digits_left(grid, others).size == 2 {

@@ -1,0 +1,100 @@
+// Writes a sheet's homework. Nothing here is trusted, since each draft goes to Homework.checked.
+import random { Rng }
+import ./argument { Argument, last_in_house, sound_arguments }
+import ./clue { Clue, house_clues }
+import ./grid { Grid }
+import ./homework { Answer, Homework }
+import ./puzzle { Puzzle, draw_puzzle, shuffled }
+import ./search { fits, suppose }
+import ./sheet { Pupil, Sheet }
+import ./slip { Kind, Slip, possible_slips }
+import ./working { Working }
+
+// The slip is never among the last lines, where it would stand out.
+const lines_after_slip = 3
+
+// This is settled before any draft, or the slips that are easiest to plant would crowd out the
+// rest.
+data Plan { kind: Kind, is_lucky: Bool, earliest_line: Int }
+
+pub fn homework_for(sheet: Sheet) -> Homework {
+  var rng = random.stream(sheet.number, Int(sheet.pupil))
+  plan = Plan {
+    kind: kind_for(sheet),
+    is_lucky: rng.below(3) > 0,
+    earliest_line: rng.between(2, sheet.pupil.blanks / 2),
+  }
+
+  loop {
+    if draft(edit rng, sheet.pupil, plan) is some(homework) { return homework }
+  }
+}
+
+// Each run of five sheets has every kind of slip, in a new order.
+fn kind_for(sheet: Sheet) -> Kind {
+  (run, place) = ((sheet.number - 1) / Kind.all.size, (sheet.number - 1) % Kind.all.size)
+  var rng = random.stream(-run, Int(sheet.pupil))
+  shuffled(edit rng, Kind.all)[place]
+}
+
+fn draft(edit rng: Rng, pupil: Pupil, plan: Plan) -> Homework? {
+  puzzle = draw_puzzle(edit rng, pupil)
+  var working = Working(puzzle.printed)
+  slip = try work_up_to_slip(edit rng, edit working, puzzle, plan)
+  answer = try plainest_answer(working.end(), puzzle.links)
+
+  working.add(slip.argument)
+  enough_lines = working.lines.size + lines_after_slip
+  while pupils_choice(edit rng, working.end(), puzzle.links) is some(line) { working.add(line) }
+  if working.lines.size < enough_lines { return none }
+  Homework.checked(working, slip, answer)
+}
+
+fn work_up_to_slip(edit rng: Rng, edit working: Working, puzzle: Puzzle, plan: Plan) -> Slip? {
+  loop {
+    working.add(try pupils_choice(edit rng, working.end(), puzzle.links))
+    if working.lines.size < plan.earliest_line { continue }
+    if planned_slip(edit rng, working.end(), puzzle, plan) is some(slip) { return slip }
+  }
+}
+
+fn planned_slip(edit rng: Rng, grid: Grid, puzzle: Puzzle, plan: Plan) -> Slip? {
+  slips = grid.blanks().flat_map(cell => possible_slips(grid, puzzle.links, cell))
+  clues = house_clues(grid.side) + puzzle.links
+  shuffled(edit rng, slips).first_where(slip => {
+    is_lucky = puzzle.solution.at(slip.argument.step.cell) == slip.argument.step.digit
+    slip.kind == plan.kind and is_lucky == plan.is_lucky and slip.is_fair(grid, clues)
+  })
+}
+
+// Pupils mostly show off, and leave a house's last blank for later. That gives the slip company.
+fn pupils_choice(edit rng: Rng, grid: Grid, links: [Clue]) -> Argument? {
+  var cells = shuffled(edit rng, grid.blanks())
+  if rng.below(6) > 0 { cells.sort_by(cell => last_in_house(grid, cell) is not none) }
+  for cell in cells {
+    for argument in shuffled(edit rng, sound_arguments(grid, links, cell)) {
+      if is_writable(grid, links, argument) { return argument }
+    }
+  }
+
+  none
+}
+
+// After a wrong number, even a sound argument can lead to a clash that a pupil would notice.
+fn is_writable(grid: Grid, links: [Clue], argument: Argument) -> Bool {
+  step = argument.step
+  fits(grid, house_clues(grid.side) + links, step.cell, step.digit)
+    and suppose(grid, step.cites, step.cell, step.digit) is not none
+}
+
+// Hints come from the answer, so it always takes the step that cites the least.
+fn plainest_answer(start: Grid, links: [Clue]) -> Answer? {
+  var working = Working(start)
+  while not working.end().is_full() {
+    grid = working.end()
+    arguments = grid.blanks().flat_map(cell => sound_arguments(grid, links, cell))
+    working.add(try arguments.min_by(argument => argument.step.cites.size))
+  }
+
+  Answer.checked(house_clues(start.side) + links, working)
+}

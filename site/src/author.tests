@@ -1,0 +1,46 @@
+import ./argument { Reason }
+import ./fact { Fact }
+import ./notation { picture_of }
+import ./sheet { sheets_per_pupil }
+
+fn facts_of(reason: Reason) -> List<Fact> {
+  match reason {
+    :only_number(facts) | :only_place(_, facts) => facts
+    :implication(facts, _, decider, _) => facts + [decider]
+    :pair(_, _, _, _) => []
+  }
+}
+
+// A sound line could still be worded with a false remark, which a player would rightly challenge.
+fn says_only_true_things(grid: Grid, argument: Argument) -> Bool {
+  facts_of(argument.reason).all(fact => {
+    fact.rules_out.all(digit => suppose(grid, fact.cites, fact.cell, digit) is none)
+  })
+}
+
+test "every sheet gets written, and nothing but its slip is amiss" {
+  pupil = each(Pupil.pip, Pupil.marnie, Pupil.otto)
+  homework = homework_for(Sheet { pupil, number: each(1..=sheets_per_pupil) })
+  working = homework.working
+  expect 2 <= homework.slip_at < working.lines.size - 3
+  expect working.lines[homework.slip_at] == homework.slip.argument
+  expect not homework.answer.clues.any(clue => clue.is_broken(working.end()))
+  expect (working.end() == homework.solution()) == homework.is_lucky()
+  for i, line in working.lines {
+    expect i == homework.slip_at or says_only_true_things(working.before(i), line)
+  }
+}
+
+test "a pupil's first five sheets have every kind of slip, and both lucky and wrong answers" {
+  pupil = each(Pupil.pip, Pupil.marnie, Pupil.otto)
+  pile = List.filled_by(5, i => homework_for(Sheet { pupil, number: i + 1 }))
+  expect Kind.all.all(kind => pile.any(homework => homework.slip.kind == kind))
+  expect 0 < pile.count(homework => homework.is_lucky()) < 5
+}
+
+// Shared links and saved marking both count on a sheet staying as it is.
+test "a sheet doesn't change" {
+  homework = homework_for(Sheet { pupil: :otto, number: 60 })
+  expect picture_of(homework.working.before(homework.slip_at))
+    == "341... 5...32 4...5. ..5264 ..4..6 ....41"
+}
