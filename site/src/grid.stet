@@ -38,13 +38,13 @@ pub fn Grid.with_digit(self, cell: Cell, digit: Digit) -> Grid {
   claim result.side == @side and result.at(cell) == digit
   claim every other: Cell { other == cell or result.at(other) == @at(other) }
 
-  var squares = @squares
+  var squares = copy @squares
   squares[cell.index()] = digit
   Grid { side: @side, squares }
 }
 
 pub fn Grid.without(self, cell: Cell) -> Grid {
-  var squares = @squares
+  var squares = copy @squares
   squares[cell.index()] = none
   Grid { side: @side, squares }
 }

@@ -2,7 +2,7 @@
 // make one is through the checks here.
 import ./clue { Clue }
 import ./grid { Grid }
-import ./search { complete, is_completion }
+import ./search { complete, solves }
 import ./slip { Slip }
 import ./step { follows, is_counterexample }
 import ./working { Working }
@@ -11,7 +11,7 @@ import ./working { Working }
 pub type Answer { pub readonly clues: List<Clue>, pub readonly working: Working }
   claim every i in 0..@working.lines.size { follows(@working.before(i), @working.step(i)) }
   claim @working.cites_fairly(@clues)
-  claim @working.end().is_full() and is_completion(@working.end(), @working.before(0), @clues)
+  claim solves(@working.end(), @working.before(0), @clues)
 
 pub fn Answer.checked(clues: [Clue], working: Working) -> Answer? {
   for i in 0..working.lines.size {

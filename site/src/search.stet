@@ -12,6 +12,10 @@ pub spec fn is_completion(filling: Grid, grid: Grid, clues: [Clue]) -> Bool {
   keeps(filling, grid) and every clue in clues { obeys(filling, clue) }
 }
 
+pub spec fn solves(solution: Grid, grid: Grid, clues: [Clue]) -> Bool {
+  solution.is_full() and is_completion(solution, grid, clues)
+}
+
 // Fills the blanks that the clues touch so that all of the clues are obeyed, if that can be done.
 pub fn complete(grid: Grid, clues: [Clue]) -> Grid? {
   claim if result is some(filling) { is_completion(filling, grid, clues) }

@@ -7,6 +7,7 @@ import ./step { Step, find_counterexample }
 
 spec fn is_written_in(before: Grid, step: Step, after: Grid) -> Bool {
   after.side == before.side
+    and before.has(step.cell)
     and before.is_blank(step.cell)
     and after.at(step.cell) == step.digit
     and every cell: Cell { cell == step.cell or after.at(cell) == before.at(cell) }
@@ -26,7 +27,7 @@ pub fn Working.before(self, line: Int) -> read Grid { @grids[line] }
 pub fn Working.end(self) -> read Grid { @grids[@lines.size] }
 
 pub fn Working.add(edit self, argument: Argument) {
-  require @end().is_blank(argument.step.cell)
+  require @end().has(argument.step.cell) and @end().is_blank(argument.step.cell)
 
   after = @end().with_digit(argument.step.cell, argument.step.digit)
   @grids.push(after)
