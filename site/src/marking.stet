@@ -1,0 +1,143 @@
+// One person's marking of one homework: what they've ticked, caught and corrected, and their score.
+import json { Json }
+import ./challenge { Verdict, judge }
+import ./correction { Correction, Ruling }
+import ./grid { Grid, Mark }
+import ./homework { Homework }
+import ./search { keeps }
+import ./step { Step, is_counterexample }
+
+pub const full_marks = 10
+
+// The hints about the slip give its kind, then its line, and then what was missed.
+pub const most_slip_hints = 3
+
+// A marking is saved as its moves, so what's loaded has to pass the same rules as what's played.
+pub type Move = tick | challenge(line: Int, marks: List<Mark>) | write(Step) | hint
+pub Move is Json
+
+pub type Marking {
+  pub readonly homework: Homework,
+  pub readonly correction: Correction,
+  pub readonly moves: List<Move> = [],
+  pub readonly ticked: Int = 0,
+  pub readonly counterexample: Grid? = none,
+  pub readonly failed_challenges: Int = 0,
+  pub readonly unsound_steps: Int = 0,
+  pub readonly slip_hints: Int = 0,
+  pub readonly step_hints: List<Step> = [],
+}
+  claim 0 <= @ticked <= @homework.working.lines.size
+  // Only the planted slip can be caught, and only by a real counterexample.
+  claim if @counterexample is some(filling) { refutes_line(filling, @homework, @homework.slip_at) }
+
+spec fn refutes_line(filling: Grid, homework: Homework, line: Int) -> Bool {
+  is_counterexample(filling, homework.working.before(line), homework.working.step(line))
+}
+
+pub fn Marking.new(homework: Homework) -> Marking {
+  Marking { homework, correction: Correction(homework.answer) }
+}
+
+pub fn Marking.replayed(homework: Homework, moves: [Move]) -> Marking {
+  var marking = Marking(homework)
+  for move in moves {
+    match move {
+      :tick => marking.tick()
+      :challenge(line, marks) => _ = marking.challenge(line, marks)
+      :write(step) => _ = marking.write(step)
+      :hint => marking.hint()
+    }
+  }
+
+  marking
+}
+
+pub fn Marking.is_caught(self) -> Bool { @counterexample is not none }
+
+pub fn Marking.is_finished(self) -> Bool { @correction.grid.is_full() }
+
+pub fn Marking.last_line_read(self) -> Int { min(@ticked, @homework.working.lines.size - 1) }
+
+pub fn Marking.hints(self) -> Int { @slip_hints + @step_hints.size }
+
+pub fn Marking.score(self) -> Int {
+  max(0, full_marks - @failed_challenges - @unsound_steps - @hints())
+}
+
+// A tick is never checked, or ticking each line in turn would find the slip without any thought.
+pub fn Marking.tick(edit self) {
+  if @is_caught() or @ticked == @homework.working.lines.size { return }
+  @ticked += 1
+  @moves.push(:tick)
+}
+
+fn Marking.can_challenge(self, line: Int) -> Bool {
+  not @is_caught() and 0 <= line <= @last_line_read()
+}
+
+spec fn Marking.is_refuted_by(self, line: Int, marks: [Mark]) -> Bool {
+  @can_challenge(line)
+    and with_marks(@homework.working.before(line), marks) is some(filling)
+    and refutes_line(filling, @homework, line)
+}
+
+// Returns none if there's nothing to judge, as when the line hasn't been reached.
+pub fn Marking.challenge(edit self, line: Int, marks: [Mark]) -> Verdict? {
+  claim if old @is_refuted_by(line, marks) { result is some(:upheld(_)) }
+  claim if result is some(:upheld(_)) { @is_caught() and @score() == old @score() }
+
+  if not @can_challenge(line) { return none }
+  marked = try with_marks(@homework.working.before(line), marks)
+  verdict = judge(marked, @homework.working.step(line))
+  move = Move.challenge(line, marks.sorted_by(mark => (mark.cell.row, mark.cell.column)))
+  match verdict {
+    :upheld(filling) => @counterexample = filling
+    :breaks(_) | :dead_end if not @moves.has(move) => @failed_challenges += 1
+    else => return verdict
+  }
+
+  @moves.push(move)
+  verdict
+}
+
+pub fn Marking.write(edit self, step: Step) -> Ruling {
+  claim if result == :written { @score() == old @score() }
+
+  if not @is_caught() { return :out_of_order }
+  ruling = @correction.write(step)
+  is_new_mistake = ruling is :refuted(_) and not @moves.has(:write(step))
+  if is_new_mistake { @unsound_steps += 1 }
+  if is_new_mistake or ruling == :written { @moves.push(:write(step)) }
+  ruling
+}
+
+// Asking again for a hint that's been given costs nothing.
+pub fn Marking.hint(edit self) {
+  if @is_caught() {
+    step = @correction.suggestion() else return
+    if @step_hints.has(step) { return }
+    @step_hints.push(step)
+  } else {
+    if @slip_hints == most_slip_hints { return }
+    @slip_hints += 1
+  }
+
+  @moves.push(:hint)
+}
+
+// Returns none if a mark is off the grid, too large, or on top of a number.
+fn with_marks(grid: Grid, marks: [Mark]) -> Grid? {
+  claim if result is some(marked) {
+    keeps(marked, grid) and every mark in marks { marked.at(mark.cell) == mark.digit }
+  }
+
+  var marked = grid
+  for mark in marks {
+    if not grid.has(mark.cell) or not marked.is_blank(mark.cell) { return none }
+    if mark.digit > grid.side { return none }
+    marked = marked.with_digit(mark.cell, mark.digit)
+  }
+
+  marked
+}
