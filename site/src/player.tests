@@ -1,0 +1,36 @@
+// What a player sees and does, for the page tests to share.
+import test_tabs { BrowserTab, css }
+
+fn square_at(cell: Str) -> Text { ".square[aria-label^='{cell},']" }
+
+// The board as rows such as "..2. ...3", with only the numbers in one ink.
+pub fn board_in(tab: BrowserTab, ink: Str) -> Text {
+  side = tab.count(css(".clue[aria-label^='row']"))
+  rows = List.filled_by(side, row => {
+    List
+      .filled_by(side, column => digit_at(tab, "{"ABCDEF"[column..column + 1]}{row + 1}", ink))
+      .join("")
+  })
+
+  rows.join(" ")
+}
+
+fn digit_at(tab: BrowserTab, cell: Str, ink: Str) -> Text {
+  target = css("{square_at(cell)}.ink-{ink}:not(.blank)")
+  if tab.count(target) == 0 { return "." }
+  label = tab.attribute(target, "aria-label") else ""
+  label[label.size - 1..]
+}
+
+pub fn highlights_just(tab: BrowserTab, clues: [Str]) -> Bool {
+  tab.count(css(".clue[aria-pressed='true']")) == clues.size
+    and clues.all(clue => tab.count(css(".clue[aria-pressed='true'][aria-label='{clue}']")) == 1)
+}
+
+pub fn heading(tab: BrowserTab) -> Text { tab.texts(css(".note h2")).join("") }
+
+pub fn status(tab: BrowserTab) -> Text { tab.texts(css(".note [role='status']")).join("") }
+
+pub fn tick(tab: BrowserTab, lines: Int) {
+  for _ in 0..lines { tab.click("It follows") }
+}

@@ -1,0 +1,37 @@
+import test_tabs { css, open_tab }
+import ./player { board_in, heading, highlights_just, status, tick }
+
+with test_tabs
+
+test "the page opens at the pupil's first line, with its clues highlighted" {
+  tab = open_tab("/")
+  expect heading(tab) == "Does line 1 of 11 follow?"
+  expect board_in(tab, "printed") == "..2. ...3 3..2 .4.."
+  expect board_in(tab, "pupil") == ".3.. .... .... ...."
+  expect tab.texts(css(".reason")) == [
+    "B1 = 3 Column B needs a 3. It can't go in B2, as row 2 has one. "
+      + "It can't go in B3, as row 3 has one. That leaves only B1.",
+  ]
+  expect tab.texts(css(".cites")) == ["Cites column B · row 2 · row 3"]
+  expect highlights_just(tab, ["column B", "row 2", "row 3"])
+}
+
+test "ticking moves on, and turning back rewinds the grid but keeps the ticks" {
+  tab = open_tab("/")
+  expect tab.is_disabled("Previous line")
+  tick(tab, 3)
+  expect board_in(tab, "pupil") == ".3.4 .... .... 2.3."
+  tab.click("Previous line")
+  expect highlights_just(tab, ["row 4", "D4 < C4"])
+  tab.click("A4 = 2")
+  expect board_in(tab, "pupil") == ".3.. .... .... 2..."
+  tick(tab, 1)
+  expect heading(tab) == "Does line 3 of 11 follow?"
+  expect tab.count(css(".lines .tick")) == 3
+}
+
+test "someone who ticks every line is sent back" {
+  tab = open_tab("/")
+  tick(tab, 11)
+  expect status(tab).starts_with("You've ticked every line") and tab.is_disabled("It follows")
+}

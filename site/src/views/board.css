@@ -1,0 +1,54 @@
+.board {
+  --tracks: minmax(0, 0.7fr) repeat(var(--gaps), minmax(0, 1fr) minmax(0, 0.44fr)) minmax(0, 1fr);
+  display: grid;
+  grid-template: var(--tracks) / var(--tracks);
+  width: 96cqmin;
+  height: 96cqmin;
+  margin: 0 4cqmin 2cqmin 0;
+  font-size: calc(38cqmin / (var(--gaps) + 1));
+  isolation: isolate;
+}
+
+.side-4 { --gaps: 3; }
+.side-5 { --gaps: 4; }
+.side-6 { --gaps: 5; }
+
+.square, .clue {
+  position: relative;
+  display: grid;
+  place-items: center;
+  width: 100%;
+  height: 100%;
+  min-height: 0;
+  padding: 0;
+  opacity: 1;
+}
+
+.square:disabled, .clue:disabled { cursor: default; }
+
+.square {
+  border: 2px solid var(--print);
+  border-radius: 5px;
+  background: #ffffff8c;
+  font: 700 1em/1 var(--font-heading);
+}
+
+.square :global(svg) { position: absolute; inset: 0; width: 100%; height: 100%; }
+.square :global(.ring) { --nib: 2.6; color: var(--red-pen); scale: 1.3; }
+
+.ink-printed { color: var(--print); }
+.ink-printed:not(.blank) { background: #2c2a2614; }
+.ink-pupil { color: var(--blue-pen); }
+
+.highlight { z-index: -1; margin: -0.17em; border-radius: 0.2em 0.35em; background: var(--highlighter); }
+.across { grid-column: 2 / -1; rotate: -0.3deg; }
+.down { grid-row: 2 / -1; rotate: 0.3deg; }
+
+.clue { color: var(--print); }
+.clue svg { position: absolute; width: 0.8em; max-width: none; height: 0.8em; overflow: visible; }
+.clue path, .dot { fill: none; stroke: currentColor; stroke-width: 2; stroke-linecap: round; stroke-linejoin: round; }
+.dot { fill: white; }
+.clue text { fill: var(--faded); font: 700 12px var(--font-sans); text-anchor: middle; dominant-baseline: central; }
+.halo { fill: transparent; transition: fill 0.15s; }
+.clue[aria-pressed="true"] .halo { fill: var(--amber); }
+.clue[aria-pressed="true"] text { fill: var(--print); }

@@ -1,0 +1,37 @@
+// The open exercise book, with the puzzle on the left and the working on the right.
+import ../desk/desk { Action, Desk }
+import ../desk/scene { scene_of }
+import ../rules/sheet { Pupil, Sheet }
+import ./board { Board }
+import ./lines { Lines }
+import ./note { Note }
+
+pub view Book(sheet: Sheet, desk: Desk, on.act: Action) {
+  <main class="book">
+    <section class="leaf squared" aria-label="The puzzle">
+      <dl class="label">
+        <div><dt>"Name"</dt><dd>{sheet.pupil.title}</dd></div>
+        <div><dt>"Sheet"</dt><dd>"{sheet.number}"</dd></div>
+      </dl>
+      <div class="frame">
+        <Board
+          side={sheet.pupil.side}
+          clues={desk.marking.homework.answer.clues}
+          scene={scene_of(desk)}
+        />
+      </div>
+      <Rubric pupil={sheet.pupil}/>
+    </section>
+    <section class="leaf ruled" aria-label="The marking">
+      <Lines desk={desk} on.act={on.act(value)}/>
+      <Note desk={desk} on.act={on.act(value)}/>
+    </section>
+  </main>
+}
+
+view Rubric(pupil: Pupil) {
+  <p class="rubric">
+    "Each row and column has 1 to {pupil.side} once. A sign points at the smaller number."
+    if pupil.dots > 0 { " A dot joins numbers that are one apart." }
+  </p>
+}

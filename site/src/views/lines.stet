@@ -1,0 +1,67 @@
+// The written working, on ruled paper.
+import ../desk/desk { Action, Desk }
+import ../rules/step { Step }
+import ../rules/wording { sentences }
+import ./pen { Tick }
+
+pub view Lines(desk: Desk, on.act: Action) {
+  task keep_in_view {
+    restart on desk.line
+
+    Window.scroll_into_view("current-line")
+  }
+
+  <ol class="lines" aria-label="The working">
+    for i in 0..desk.marking.homework.working.lines.size {
+      if i <= desk.marking.last_line_read() {
+        <PupilsLine desk={desk} line={i} on.turn={on.act(:turn_to(i))}/>
+      } else {
+        <UnreadLine line={i}/>
+      }
+    }
+  </ol>
+}
+
+view PupilsLine(desk: Desk, line: Int, on.turn) {
+  live argument = desk.marking.homework.working.lines[line]
+  live is_current = line == desk.line
+
+  <li id={if @is_current { "current-line" }} aria-current={if @is_current { "step" }}>
+    <span class="margin">
+      if line < desk.marking.ticked { <Tick/> }
+      "{line + 1}"
+    </span>
+    <p class="reason">
+      <button class="plain answer" on.click={on.turn()}>{placement(@argument.step)}</button>
+      " {sentences(@argument).join(" ")}"
+    </p>
+    if @is_current { <p class="cites">"Cites {citation(@argument.step)}"</p> }
+  </li>
+}
+
+fn placement(step: Step) -> Text { "{step.cell.label()} = {step.digit}" }
+
+fn citation(step: Step) -> Text { step.cites.map(clue => clue.label()).join(" · ") }
+
+// A line that hasn't been reached is a scribble, so that it gives no answers away.
+view UnreadLine(line: Int) {
+  <li class="unread" aria-hidden="true">
+    <span class="margin">"{line + 1}"</span>
+    <svg viewBox="0 0 440 28" preserveAspectRatio="xMinYMid meet">
+      for word in 0..5 + line * 7 % 4 {
+        <path
+          transform="translate({word * 54} 19)"
+          d={scribbles[(word * word + line) % scribbles.size]}
+        />
+      }
+    </svg>
+  </li>
+}
+
+const scribbles: List<Literal> = [
+  "M0 0q5-12 6-2t7-3 6 1 7-2 6 2 9-2",
+  "M0-4q4 8 7-1t6 1q3 5 6-9q0 17 7 8t7 1 10 0",
+  "M0 0q7-2 6-13q-3 17 6 10t8 0 7-1 8 2",
+  "M0-2q5-7 7-1t6-1 5 2q-1 13 5-1t8 1 7-2 7 1",
+  "M0-1q6-8 7-2t7-1q4-14 4-3t8 3 8 0 7 1",
+]

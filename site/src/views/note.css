@@ -1,0 +1,19 @@
+.note {
+  display: grid;
+  gap: 0.6rem;
+  margin: 0 1.25rem 1.25rem;
+  padding: 1rem 1.2rem 1.1rem;
+  border-radius: 2px 2px 18px 2px / 2px 2px 6px 2px;
+  background: linear-gradient(#fdf0a8, #fff6c2 1.5rem);
+  box-shadow: 0 1px 2px #0003, 0 10px 14px -8px #0005;
+}
+
+h2 { margin: 0; font-size: 1.25rem; }
+p { margin: 0; color: #4a4430; font-size: 0.92rem; line-height: 1.4; }
+footer { display: flex; flex-wrap: wrap; gap: 0.5rem; align-items: center; }
+footer > * { min-height: 2.6rem; }
+
+@media (max-width: 820px) {
+  .note { margin: 0.6rem; padding: 0.75rem; }
+  h2 { font-size: 1.1rem; }
+}
