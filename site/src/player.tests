@@ -34,3 +34,16 @@ pub fn status(tab: BrowserTab) -> Text { tab.texts(css(".note [role='status']"))
 pub fn tick(tab: BrowserTab, lines: Int) {
   for _ in 0..lines { tab.click("It follows") }
 }
+
+pub fn score(tab: BrowserTab) -> Text { tab.texts(css(".score")).join("") }
+
+pub fn put(tab: BrowserTab, cell: Str, digit: Int) {
+  tab.click(css(square_at(cell)))
+  tab.click("Number {digit}")
+}
+
+pub fn challenge_with(tab: BrowserTab, cell: Str, digit: Int) {
+  tab.click("Challenge it")
+  put(tab, cell, digit)
+  tab.click("Show my counterexample")
+}

@@ -1,7 +1,11 @@
 // What the player is in the middle of. Unlike the marking, none of this is saved or scored.
+import ../rules/grid { Cell, Digit, Grid, Side }
 import ../rules/marking { Marking }
+import ../rules/search { blanks_under }
+import ../rules/step { Step }
+import ./attempt { Attempt }
 
-pub type Stage = reading
+pub type Stage = reading | challenging(Attempt) | caught(counterexample: Grid)
 
 pub type Desk {
   pub readonly marking: Marking,
@@ -14,12 +18,36 @@ pub fn Desk.new(marking: Marking) -> Desk {
   Desk { marking, stage: :reading, line: marking.last_line_read() }
 }
 
-pub type Action = tick | back | turn_to(Int)
+pub fn Desk.step(self) -> read Step { @marking.homework.working.step(@line) }
+
+pub fn Desk.side(self) -> Side { @marking.homework.printed().side }
+
+// Whether the player's last try has just been shown to be wrong.
+pub fn Desk.is_setback(self) -> Bool {
+  match @stage {
+    :challenging(attempt) => attempt.verdict is some(:breaks(_) | :dead_end)
+    else => false
+  }
+}
+
+pub type Action =
+  | tick
+  | back
+  | turn_to(Int)
+  | challenge
+  | withdraw
+  | select(Cell)
+  | enter(Digit)
+  | erase
+  | submit
 
 // An action that makes no sense at this stage does nothing.
 pub fn Desk.act(edit self, action: Action) {
-  match @stage {
+  if action is :enter(digit) and digit > @side() { return }
+  match copy @stage {
     :reading => @act_on_reading(action)
+    :challenging(attempt) => @stage = @after_challenging(attempt, action)
+    :caught(_) => {}
   }
 }
 
@@ -31,9 +59,27 @@ fn Desk.act_on_reading(edit self, action: Action) {
     }
     :back => @turn_to(@line - 1)
     :turn_to(line) => @turn_to(line)
+    :challenge => {
+      open = blanks_under(@marking.homework.working.before(@line), @step().cites)
+      @stage = :challenging(Attempt { open, cursor: @step().cell })
+    }
+    else => {}
   }
 }
 
 fn Desk.turn_to(edit self, line: Int) {
   if 0 <= line <= @marking.last_line_read() { @line = line }
+}
+
+fn Desk.after_challenging(edit self, take attempt: Attempt, action: Action) -> Stage {
+  match action {
+    :withdraw => return :reading
+    :select(cell) => attempt.select(cell)
+    :enter(digit) => attempt.enter(digit)
+    :erase => attempt.erase()
+    :submit if attempt.is_ready() => attempt.verdict = @marking.challenge(@line, attempt.marks)
+    else => {}
+  }
+
+  if attempt.verdict is some(:upheld(filling)) { :caught(filling) } else { :challenging(attempt) }
 }

@@ -1,11 +1,15 @@
 // What the board shows at each stage.
 import ../rules/clue { Clue }
 import ../rules/grid { Cell, Digit, Grid }
+import ./attempt { Attempt }
 import ./desk { Desk }
+import ../rules/step { Step }
 
 pub table Ink | description: Str {
   printed     | "printed"
   pupil       | "the pupil's"
+  marked      | "marked"
+  supposed    | "supposed"
 }
 
 pub data Square { key cell: Cell, digit: Digit?, ink: Ink }
@@ -15,17 +19,41 @@ pub data Scene {
   cited: List<Clue> = [],
   // The cell that a step is about.
   target: Cell? = none,
+  // The step's own answer, while the target is showing another possibility.
+  disputed: Digit? = none,
+  broken: Clue? = none,
+  open: List<Cell> = [],
+  cursor: Cell? = none,
 }
 
 pub fn scene_of(desk: Desk) -> Scene {
-  working = desk.marking.homework.working
-  step = working.step(desk.line)
+  (working, step) = (desk.marking.homework.working, desk.step())
   match desk.stage {
-    :reading => Scene {
-      squares: layered(desk, [(working.before(desk.line + 1), :pupil)]),
-      cited: step.cites,
-      target: step.cell,
+    :reading => about(step, layered(desk, [(working.before(desk.line + 1), :pupil)]))
+    :challenging(attempt) => of_attempt(desk, attempt)
+    :caught(filling) => Scene {
+      ..about(step, layered(desk, [(filling, :supposed)])),
+      disputed: step.digit,
     }
+  }
+}
+
+fn about(step: Step, squares: List<Square>) -> Scene {
+  Scene { squares, cited: step.cites, target: step.cell }
+}
+
+fn of_attempt(desk: Desk, attempt: Attempt) -> Scene {
+  squares = layered(desk, []).map(square => {
+    digit = attempt.mark_at(square.cell) else return square
+    Square { ..square, digit, ink: :marked }
+  })
+
+  Scene {
+    ..about(desk.step(), squares),
+    disputed: desk.step().digit,
+    broken: if attempt.verdict is some(:breaks(clue)) { clue } else { none },
+    open: attempt.open,
+    cursor: attempt.cursor,
   }
 }
 

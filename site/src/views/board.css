@@ -39,10 +39,27 @@
 .ink-printed { color: var(--print); }
 .ink-printed:not(.blank) { background: #2c2a2614; }
 .ink-pupil { color: var(--blue-pen); }
+.ink-marked, .ink-supposed { color: var(--red-pen); }
+
+.square:enabled, .ink-supposed { border-style: dashed; }
+.square:enabled:hover { background: white; }
+.square[aria-current] { border-style: solid; background: white; box-shadow: 0 0 0 3px var(--print); }
+
+.disputed {
+  position: absolute;
+  z-index: 1;
+  top: -0.8em;
+  left: -0.8em;
+  padding: 0.2em 0.4em;
+  border-radius: 1em;
+  color: white;
+  background: var(--blue-pen);
+  font: 700 max(0.3em, 11px) / 1 var(--font-sans);
+  rotate: -8deg;
+}
 
 .highlight { z-index: -1; margin: -0.17em; border-radius: 0.2em 0.35em; background: var(--highlighter); }
-.across { grid-column: 2 / -1; rotate: -0.3deg; }
-.down { grid-row: 2 / -1; rotate: 0.3deg; }
+.highlight.broken { background: #ff6a5a66; }
 
 .clue { color: var(--print); }
 .clue svg { position: absolute; width: 0.8em; max-width: none; height: 0.8em; overflow: visible; }
@@ -52,3 +69,4 @@
 .halo { fill: transparent; transition: fill 0.15s; }
 .clue[aria-pressed="true"] .halo { fill: var(--amber); }
 .clue[aria-pressed="true"] text { fill: var(--print); }
+.clue.broken[aria-pressed] .halo { fill: #ff8d80; }

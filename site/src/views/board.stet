@@ -1,35 +1,44 @@
 // The puzzle. Cells take the even tracks of a CSS grid, and signs and dots the tracks between them.
+import ../desk/desk { Action }
 import ../desk/scene { Scene, Square }
-import ../rules/clue { Clue, House }
+import ../rules/clue { Clue }
 import ../rules/grid { Cell, Side, column_letter }
 import ./pen { Numeral, Ring }
 
-pub view Board(side: Side, clues: [Clue], scene: Scene) {
+pub view Board(side: Side, clues: [Clue], scene: Scene, on.act: Action) {
   <div class="board side-{side}" role="group" aria-label="The grid">
-    for square in scene.squares { <Tile square={square} scene={scene}/> }
+    for square in scene.squares {
+      <Tile square={square} scene={scene} on.select={on.act(:select(square.cell))}/>
+    }
     for i, clue in clues key i {
-      is_cited = scene.cited.has(clue)
-      if is_cited and clue is :house(house) { <Highlight house={house}/> }
-      <ClueMark clue={clue} is_cited={is_cited}/>
+      if scene.cited.has(clue) {
+        <Highlight cells={clue.cells(side)} is_broken={scene.broken == clue}/>
+      }
+      <ClueMark clue={clue} scene={scene}/>
     }
   </div>
 }
 
 fn track(position: Int) -> Int { 2 * position + 2 }
 
-view Tile(square: Square, scene: Scene) {
+view Tile(square: Square, scene: Scene, on.select) {
   <button
     class="plain square ink-{square.ink.name}"
     class.blank={square.digit is none}
     style.grid-row={track(square.cell.row)}
     style.grid-column={track(square.cell.column)}
     aria-label={describe(square)}
-    disabled
+    aria-current={if scene.cursor == square.cell { "true" }}
+    disabled={not scene.open.has(square.cell)}
+    on.click={on.select()}
   >
     if square.digit is some(digit) {
       if square.ink == :printed { "{digit}" } else { <Numeral digit={digit} key={digit}/> }
     }
-    if scene.target == square.cell { <Ring/> }
+    if scene.target == square.cell {
+      <Ring/>
+      if scene.disputed is some(answer) { <span class="disputed">"{answer}?"</span> }
+    }
   </button>
 }
 
@@ -38,11 +47,18 @@ fn describe(square: Square) -> Text {
   "{square.cell.label()}, {square.ink.description} {digit}"
 }
 
-view Highlight(house: House) {
-  match house {
-    :row(row) => <div class="highlight across" style.grid-row={track(row)}></div>
-    :column(column) => <div class="highlight down" style.grid-column={track(column)}></div>
-  }
+view Highlight(cells: [Cell], is_broken: Bool) {
+  live first = cells[0]
+  live last = cells[cells.size - 1]
+
+  <div
+    class="highlight"
+    class.broken={is_broken}
+    style.grid-row-start={track(min(@first.row, @last.row))}
+    style.grid-row-end={track(max(@first.row, @last.row)) + 1}
+    style.grid-column-start={track(min(@first.column, @last.column))}
+    style.grid-column-end={track(max(@first.column, @last.column)) + 1}
+  ></div>
 }
 
 // The row and column tracks for a house's heading, a sign or a dot.
@@ -54,13 +70,14 @@ fn tracks_of(clue: Clue) -> (Int, Int) {
   }
 }
 
-view ClueMark(clue: Clue, is_cited: Bool) {
+view ClueMark(clue: Clue, scene: Scene) {
   <button
     class="plain clue"
+    class.broken={scene.broken == clue}
     style.grid-row={tracks_of(clue).0}
     style.grid-column={tracks_of(clue).1}
     aria-label={clue.label()}
-    aria-pressed={is_cited}
+    aria-pressed={scene.cited.has(clue)}
     disabled
   >
     <svg viewBox="-10 -10 20 20" aria-hidden="true">

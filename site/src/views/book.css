@@ -32,6 +32,13 @@ dd {
   white-space: nowrap;
 }
 
+.label div:last-child { margin-left: auto; }
+.score { color: var(--red-pen); animation: flash 1s; }
+
+@keyframes flash {
+  from { background: #ff6a5a88; }
+}
+
 .frame { flex: 1; display: grid; place-items: center; container-type: size; }
 .rubric { margin: 0; color: var(--faded); font-size: 0.85rem; text-align: center; text-wrap: balance; }
 

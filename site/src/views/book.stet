@@ -1,6 +1,7 @@
 // The open exercise book, with the puzzle on the left and the working on the right.
 import ../desk/desk { Action, Desk }
 import ../desk/scene { scene_of }
+import ../rules/marking { full_marks }
 import ../rules/sheet { Pupil, Sheet }
 import ./board { Board }
 import ./lines { Lines }
@@ -12,12 +13,17 @@ pub view Book(sheet: Sheet, desk: Desk, on.act: Action) {
       <dl class="label">
         <div><dt>"Name"</dt><dd>{sheet.pupil.title}</dd></div>
         <div><dt>"Sheet"</dt><dd>"{sheet.number}"</dd></div>
+        <div>
+          <dt>"Your marks"</dt>
+          <dd class="score" key={desk.marking.score()}>"{desk.marking.score()}/{full_marks}"</dd>
+        </div>
       </dl>
       <div class="frame">
         <Board
           side={sheet.pupil.side}
           clues={desk.marking.homework.answer.clues}
           scene={scene_of(desk)}
+          on.act={on.act(value)}
         />
       </div>
       <Rubric pupil={sheet.pupil}/>

@@ -2,9 +2,16 @@
 import ../desk/desk { Action, Desk }
 import ../rules/step { Step }
 import ../rules/wording { sentences }
-import ./pen { Tick }
+import ./pen { Cross, Tick }
 
 pub view Lines(desk: Desk, on.act: Action) {
+  // The lines after a slip rest on it, so they go once it's caught.
+  live line_count = if desk.marking.is_caught() {
+    desk.line + 1
+  } else {
+    desk.marking.homework.working.lines.size
+  }
+
   task keep_in_view {
     restart on desk.line
 
@@ -12,7 +19,7 @@ pub view Lines(desk: Desk, on.act: Action) {
   }
 
   <ol class="lines" aria-label="The working">
-    for i in 0..desk.marking.homework.working.lines.size {
+    for i in 0..@line_count {
       if i <= desk.marking.last_line_read() {
         <PupilsLine desk={desk} line={i} on.turn={on.act(:turn_to(i))}/>
       } else {
@@ -25,14 +32,17 @@ pub view Lines(desk: Desk, on.act: Action) {
 view PupilsLine(desk: Desk, line: Int, on.turn) {
   live argument = desk.marking.homework.working.lines[line]
   live is_current = line == desk.line
+  live is_faulty = @is_current and desk.marking.is_caught()
 
   <li id={if @is_current { "current-line" }} aria-current={if @is_current { "step" }}>
     <span class="margin">
-      if line < desk.marking.ticked { <Tick/> }
+      if @is_faulty { <Cross/> } else if line < desk.marking.ticked { <Tick/> }
       "{line + 1}"
     </span>
     <p class="reason">
-      <button class="plain answer" on.click={on.turn()}>{placement(@argument.step)}</button>
+      <button class="plain answer" disabled={desk.stage is not :reading} on.click={on.turn()}>
+        {placement(@argument.step)}
+      </button>
       " {sentences(@argument).join(" ")}"
     </p>
     if @is_current { <p class="cites">"Cites {citation(@argument.step)}"</p> }

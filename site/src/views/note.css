@@ -12,6 +12,10 @@ h2 { margin: 0; font-size: 1.25rem; }
 p { margin: 0; color: #4a4430; font-size: 0.92rem; line-height: 1.4; }
 footer { display: flex; flex-wrap: wrap; gap: 0.5rem; align-items: center; }
 footer > * { min-height: 2.6rem; }
+footer > :not(.primary, .red-pen) { border: 1px solid #b9ab6c; background: #fffdf699; }
+.red-pen { color: white; background: var(--red-pen); }
+footer > :enabled:hover { filter: brightness(1.08); }
+.setback p[role="status"] { color: #a31d15; font-weight: 600; }
 
 @media (max-width: 820px) {
   .note { margin: 0.6rem; padding: 0.75rem; }

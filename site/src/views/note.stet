@@ -1,42 +1,49 @@
 // The sticky note that says what to do next, and has the buttons to do it.
 import icons { Icon }
+import ../desk/advice { guidance, heading }
+import ../desk/attempt { Attempt }
 import ../desk/desk { Action, Desk }
+import ../rules/grid { Side }
+import ./keypad { Keypad }
 
 pub view Note(desk: Desk, on.act: Action) {
-  <section class="note" aria-label="Your move">
+  <section class="note" class.setback={desk.is_setback()} aria-label="Your move">
+    <h2>{heading(desk)}</h2>
+    <p role="status">{guidance(desk)}</p>
     match desk.stage {
       :reading => <Reading desk={desk} on.act={on.act(value)}/>
+      :challenging(attempt) => <Challenging
+        side={desk.side()}
+        attempt={attempt}
+        on.act={on.act(value)}
+      />
+      :caught(_) => {}
     }
   </section>
 }
 
 view Reading(desk: Desk, on.act: Action) {
-  live line_count = desk.marking.homework.working.lines.size
-  live has_ticked_all = desk.marking.ticked == @line_count
+  live is_at_end = desk.line == desk.marking.last_line_read() and desk.line < desk.marking.ticked
 
-  <h2>"Does line {desk.line + 1} of {@line_count} follow?"</h2>
-  <p role="status">
-    if @has_ticked_all {
-      "You've ticked every line, but one of them doesn't follow. Go back and look again."
-    } else {
-      "Use only the highlighted clues and the numbers already there. One line doesn't follow, though its answer may be right."
-    }
-  </p>
   <footer>
-    <button
-      class="icon"
-      aria-label="Previous line"
-      disabled={desk.line == 0}
-      on.click={on.act(:back)}
-    >
+    <button aria-label="Previous line" disabled={desk.line == 0} on.click={on.act(:back)}>
       <Icon name={icons.arrow_left}/>
     </button>
-    <button
-      class="primary"
-      disabled={@has_ticked_all and desk.line == @line_count - 1}
-      on.click={on.act(:tick)}
-    >
+    <button class="primary" disabled={@is_at_end} on.click={on.act(:tick)}>
       <Icon name={icons.check}/>"It follows"
     </button>
+    <button class="red-pen" on.click={on.act(:challenge)}>
+      <Icon name={icons.pen_line}/>"Challenge it"
+    </button>
+  </footer>
+}
+
+view Challenging(side: Side, attempt: Attempt, on.act: Action) {
+  <Keypad side={side} chosen={attempt.mark_at(attempt.cursor)} on.act={on.act(value)}/>
+  <footer>
+    <button class="red-pen" disabled={not attempt.is_ready()} on.click={on.act(:submit)}>
+      "Show my counterexample"
+    </button>
+    <button on.click={on.act(:withdraw)}>"Withdraw"</button>
   </footer>
 }

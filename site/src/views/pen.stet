@@ -14,6 +14,10 @@ pub view Numeral(digit: Digit) { <Stroke path={strokes_of(digit)} class="numeral
 
 pub view Tick() { <Stroke path="M14 56Q28 66 37 82Q56 40 90 14" class="tick"/> }
 
+pub view Cross() {
+  <Stroke path="M20 16Q50 46 82 86M84 14Q46 48 18 88" class="cross"/>
+}
+
 pub view Ring() {
   <Stroke
     path="M62 8C28 0 4 22 5 52C7 84 34 97 58 94C84 90 98 66 94 42C90 16 66 3 36 13"

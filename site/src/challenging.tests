@@ -1,0 +1,65 @@
+// On Pip's first sheet, line 5 misreads B2 < A2, and says that B2 is 2 when it could still be 1.
+import test_tabs { css, open_tab }
+import ./player { board_in, challenge_with, heading, put, score, status, tick }
+
+with test_tabs
+
+test "the slip is caught by the number that it missed, though its answer was right" {
+  tab = open_tab("/")
+  tick(tab, 4)
+  challenge_with(tab, "B2", 1)
+  expect heading(tab) == "Caught: a misread sign"
+  expect status(tab)
+    == "The sign points the other way, so B2 could be 1. "
+      + "The answer happens to be right, but it wasn't earned."
+  expect board_in(tab, "supposed") == ".... 21.. .2.. ...."
+  expect tab.texts(css(".disputed")) == ["2?"] and score(tab) == "10/10"
+}
+
+test "another counterexample is accepted, even after the line was ticked" {
+  tab = open_tab("/")
+  tick(tab, 7)
+  tab.click("B2 = 2")
+  tab.click("Challenge it")
+  put(tab, "A2", 4)
+  put(tab, "B3", 2)
+  tab.click("Show my counterexample")
+  expect board_in(tab, "supposed") == ".... 41.. .2.. ...."
+  expect tab.count(css(".lines li")) == 5
+  expect tab.count(css(".lines .tick")) == 4 and tab.count(css(".lines .cross")) == 1
+}
+
+test "challenging a sound line costs a mark each time, and shows what broke" {
+  tab = open_tab("/")
+  challenge_with(tab, "B2", 3)
+  expect status(tab) == "That's no counterexample: row 2 would have a number twice."
+  expect tab.attribute(css(".clue.broken"), "aria-label") == "row 2"
+  expect score(tab) == "9/10" and tab.is_disabled("Show my counterexample")
+  tab.click("Erase")
+  put(tab, "B1", 1)
+  expect tab.count(css(".broken")) == 0
+  tab.click("Show my counterexample")
+  expect status(tab).contains("can't then be filled") and score(tab) == "8/10"
+}
+
+test "marks that leave the answer possible cost nothing" {
+  tab = open_tab("/")
+  tick(tab, 4)
+  challenge_with(tab, "A2", 4)
+  expect status(tab) == "With those marks, B2 could still be 2. Rule that out."
+  expect score(tab) == "10/10"
+}
+
+test "only the cited blanks take marks, and a withdrawn challenge leaves none behind" {
+  tab = open_tab("/")
+  tick(tab, 4)
+  tab.click("Challenge it")
+  expect tab.count(css(".square:not([disabled])")) == 3
+  put(tab, "B3", 1)
+  put(tab, "B3", 2)
+  expect board_in(tab, "marked") == ".... .... .2.. ...."
+  tab.click("Withdraw")
+  tab.click("Challenge it")
+  expect board_in(tab, "marked") == ".... .... .... ...."
+  expect tab.is_disabled("Show my counterexample")
+}

@@ -1,0 +1,72 @@
+// What the sticky note says.
+import ../rules/clue { Clue }
+import ../rules/homework { Homework }
+import ../rules/slip { Slip }
+import ../rules/step { Step }
+import ./attempt { Attempt }
+import ./desk { Desk }
+
+pub fn heading(desk: Desk) -> Text {
+  homework = desk.marking.homework
+  match desk.stage {
+    :reading => "Does line {desk.line + 1} of {homework.working.lines.size} follow?"
+    :challenging(_) => "What did line {desk.line + 1} miss?"
+    :caught(_) => "Caught: {homework.slip.kind.label}"
+  }
+}
+
+pub fn guidance(desk: Desk) -> Text {
+  homework = desk.marking.homework
+  match desk.stage {
+    :reading if desk.marking.ticked == homework.working.lines.size =>
+      "You've ticked every line, but one of them doesn't follow. Go back and look again."
+    :reading =>
+      "Use only the highlighted clues and the numbers already there. One line doesn't follow, "
+        + "though its answer may be right."
+    :challenging(attempt) => on_attempt(attempt, desk.step())
+    :caught(_) => "{diagnosis(homework.slip)} {luck(homework)}"
+  }
+}
+
+// A failed challenge is told only what's wrong with its marks, and not whether the line is sound.
+fn on_attempt(attempt: Attempt, step: Step) -> Text {
+  cell = step.cell.label()
+  match attempt.verdict {
+    some(:breaks(clue)) => "That's no counterexample: {breach(clue)}."
+    some(:dead_end) =>
+      "That's no counterexample: the other highlighted blanks can't then be filled without "
+        + "breaking a cited clue."
+    some(:inconclusive) => "With those marks, {cell} could still be {step.digit}. Rule that out."
+    else => "Show that {cell} needn't be {step.digit}. Mark another number there, or put the "
+      + "{step.digit} somewhere else, without breaking a highlighted clue."
+  }
+}
+
+fn breach(clue: Clue) -> Text {
+  match clue {
+    :house(house) => "{house.label()} would have a number twice"
+    :sign(smaller, larger) => "{smaller.label()} has to be less than {larger.label()}"
+    :dot(a, b) => "{a.label()} and {b.label()} have to be one apart"
+  }
+}
+
+fn diagnosis(slip: Slip) -> Text {
+  (cell, missed) = (slip.missed.cell.label(), slip.missed.digit)
+  match slip.kind {
+    :overlooked_number => "Nothing cited stops {cell} from being {missed}."
+    :overlooked_place => "Nothing cited keeps the {missed} out of {cell}."
+    :reversed_implication =>
+      "The “if” runs backward: a {slip.argument.step.digit} would fit the clue, "
+        + "but so could a {missed}."
+    :misread_sign => "The sign points the other way, so {cell} could be {missed}."
+    :imagined_number => "The {missed} that's meant to block {cell} isn't there."
+  }
+}
+
+fn luck(homework: Homework) -> Str {
+  if homework.is_lucky() {
+    "The answer happens to be right, but it wasn't earned."
+  } else {
+    "The answer is wrong, too."
+  }
+}
