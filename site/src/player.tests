@@ -47,3 +47,20 @@ pub fn challenge_with(tab: BrowserTab, cell: Str, digit: Int) {
   put(tab, cell, digit)
   tab.click("Show my counterexample")
 }
+
+pub fn ink(tab: BrowserTab, cell: Str, digit: Int) {
+  put(tab, cell, digit)
+  tab.click("Ink it in")
+}
+
+// These two are for Pip's first sheet.
+pub fn catch_the_slip(tab: BrowserTab) {
+  tick(tab, 4)
+  challenge_with(tab, "B2", 1)
+  tab.click("Finish the grid")
+}
+
+pub fn finish_the_grid(tab: BrowserTab) {
+  steps = [("A1", 1), ("A2", 4), ("C2", 1), ("B2", 2), ("B3", 1), ("C3", 4), ("D4", 1)]
+  for (cell, digit) in steps { ink(tab, cell, digit) }
+}

@@ -2,9 +2,10 @@
 import ../rules/clue { Clue }
 import ../rules/homework { Homework }
 import ../rules/slip { Slip }
-import ../rules/step { Step }
+import ../rules/step { Step, max_cites }
 import ./attempt { Attempt }
 import ./desk { Desk }
+import ./draft { Draft }
 
 pub fn heading(desk: Desk) -> Text {
   homework = desk.marking.homework
@@ -12,6 +13,9 @@ pub fn heading(desk: Desk) -> Text {
     :reading => "Does line {desk.line + 1} of {homework.working.lines.size} follow?"
     :challenging(_) => "What did line {desk.line + 1} miss?"
     :caught(_) => "Caught: {homework.slip.kind.label}"
+    :choosing => "Finish the grid: {desk.marking.correction.grid.blanks().size} to go"
+    :drafting(draft) => "What goes in {draft.cell.label()}, and why?"
+    :finished => "Marked and corrected"
   }
 }
 
@@ -25,6 +29,9 @@ pub fn guidance(desk: Desk) -> Text {
         + "though its answer may be right."
     :challenging(attempt) => on_attempt(attempt, desk.step())
     :caught(_) => "{diagnosis(homework.slip)} {luck(homework)}"
+    :choosing => "Pick any blank that you can prove. Your steps have to follow, too."
+    :drafting(draft) => on_draft(draft)
+    :finished => "Line {desk.line + 1} had {homework.slip.kind.label}. Now every number is earned."
   }
 }
 
@@ -39,6 +46,18 @@ fn on_attempt(attempt: Attempt, step: Step) -> Text {
     some(:inconclusive) => "With those marks, {cell} could still be {step.digit}. Rule that out."
     else => "Show that {cell} needn't be {step.digit}. Mark another number there, or put the "
       + "{step.digit} somewhere else, without breaking a highlighted clue."
+  }
+}
+
+fn on_draft(draft: Draft) -> Text {
+  if draft.rebuttal is some(filling) and filling.at(draft.cell) is some(other) {
+    "That doesn't follow: your clues also allow {draft.cell.label()} = {other}, as shown in red. "
+      + "Cite others, or think again."
+  } else if draft.cites.size == max_cites {
+    "A step can cite only {max_cites} clues. Drop one to cite another."
+  } else {
+    "Choose its number, and cite the clues that force it. Press any heading, sign or dot on the "
+      + "grid to cite it."
   }
 }
 

@@ -1,11 +1,20 @@
 // What the player is in the middle of. Unlike the marking, none of this is saved or scored.
+import ../rules/clue { Clue }
 import ../rules/grid { Cell, Digit, Grid, Side }
 import ../rules/marking { Marking }
 import ../rules/search { blanks_under }
 import ../rules/step { Step }
 import ./attempt { Attempt }
+import ./draft { Draft }
 
-pub type Stage = reading | challenging(Attempt) | caught(counterexample: Grid)
+pub type Stage =
+  | reading
+  | challenging(Attempt)
+  | caught(counterexample: Grid)
+  // The player is finishing the grid, and has yet to pick a cell.
+  | choosing
+  | drafting(Draft)
+  | finished
 
 pub type Desk {
   pub readonly marking: Marking,
@@ -26,6 +35,7 @@ pub fn Desk.side(self) -> Side { @marking.homework.printed().side }
 pub fn Desk.is_setback(self) -> Bool {
   match @stage {
     :challenging(attempt) => attempt.verdict is some(:breaks(_) | :dead_end)
+    :drafting(draft) => draft.rebuttal is not none
     else => false
   }
 }
@@ -39,6 +49,7 @@ pub type Action =
   | select(Cell)
   | enter(Digit)
   | erase
+  | cite(Clue)
   | submit
 
 // An action that makes no sense at this stage does nothing.
@@ -47,7 +58,10 @@ pub fn Desk.act(edit self, action: Action) {
   match copy @stage {
     :reading => @act_on_reading(action)
     :challenging(attempt) => @stage = @after_challenging(attempt, action)
-    :caught(_) => {}
+    :caught(_) => if action == :submit { @stage = :choosing }
+    :choosing => if action is :select(cell) and @is_open(cell) { @stage = :drafting(Draft(cell)) }
+    :drafting(draft) => @stage = @after_drafting(draft, action)
+    :finished => {}
   }
 }
 
@@ -82,4 +96,27 @@ fn Desk.after_challenging(edit self, take attempt: Attempt, action: Action) -> S
   }
 
   if attempt.verdict is some(:upheld(filling)) { :caught(filling) } else { :challenging(attempt) }
+}
+
+fn Desk.is_open(self, cell: Cell) -> Bool { @marking.correction.grid.blanks().has(cell) }
+
+fn Desk.after_drafting(edit self, take draft: Draft, action: Action) -> Stage {
+  match action {
+    :withdraw => return :choosing
+    :select(cell) if cell != draft.cell and @is_open(cell) => draft = Draft(cell)
+    :enter(digit) => draft.pencil(digit)
+    :erase => draft.pencil(none)
+    :cite(clue) => draft.toggle(clue)
+    :submit if draft.ready_step() is some(step) => {
+      :refuted(filling) = @marking.write(step) else return between_steps(@marking)
+      draft.rebuttal = filling
+    }
+    else => {}
+  }
+
+  :drafting(draft)
+}
+
+fn between_steps(marking: Marking) -> Stage {
+  if marking.is_finished() { :finished } else { :choosing }
 }

@@ -3,6 +3,7 @@ import ../rules/clue { Clue }
 import ../rules/grid { Cell, Digit, Grid }
 import ./attempt { Attempt }
 import ./desk { Desk }
+import ./draft { Draft }
 import ../rules/step { Step }
 
 pub table Ink | description: Str {
@@ -10,6 +11,8 @@ pub table Ink | description: Str {
   pupil       | "the pupil's"
   marked      | "marked"
   supposed    | "supposed"
+  penciled    | "penciled"
+  player      | "your"
 }
 
 pub data Square { key cell: Cell, digit: Digit?, ink: Ink }
@@ -24,10 +27,12 @@ pub data Scene {
   broken: Clue? = none,
   open: List<Cell> = [],
   cursor: Cell? = none,
+  citable: List<Clue> = [],
 }
 
 pub fn scene_of(desk: Desk) -> Scene {
   (working, step) = (desk.marking.homework.working, desk.step())
+  corrected = desk.marking.correction.grid
   match desk.stage {
     :reading => about(step, layered(desk, [(working.before(desk.line + 1), :pupil)]))
     :challenging(attempt) => of_attempt(desk, attempt)
@@ -35,6 +40,11 @@ pub fn scene_of(desk: Desk) -> Scene {
       ..about(step, layered(desk, [(filling, :supposed)])),
       disputed: step.digit,
     }
+    :choosing | :finished => Scene {
+      squares: layered(desk, [(corrected, :player)]),
+      open: corrected.blanks(),
+    }
+    :drafting(draft) => of_draft(desk, draft)
   }
 }
 
@@ -54,6 +64,22 @@ fn of_attempt(desk: Desk, attempt: Attempt) -> Scene {
     broken: if attempt.verdict is some(:breaks(clue)) { clue } else { none },
     open: attempt.open,
     cursor: attempt.cursor,
+  }
+}
+
+fn of_draft(desk: Desk, draft: Draft) -> Scene {
+  grid = desk.marking.correction.grid
+  var layers: List<(Grid, Ink)> = [(grid, :player)]
+  if draft.rebuttal is some(filling) { layers.push((filling, :supposed)) }
+  if draft.digit is some(digit) { layers.push((grid.with_digit(draft.cell, digit), :penciled)) }
+  Scene {
+    squares: layered(desk, layers),
+    cited: draft.cites,
+    target: draft.rebuttal.map(_ => draft.cell),
+    disputed: draft.digit,
+    open: grid.blanks(),
+    cursor: draft.cell,
+    citable: desk.marking.homework.answer.clues.filter(clue => draft.can_toggle(clue)),
   }
 }
 

@@ -39,6 +39,8 @@
 .ink-printed { color: var(--print); }
 .ink-printed:not(.blank) { background: #2c2a2614; }
 .ink-pupil { color: var(--blue-pen); }
+.ink-player { color: var(--green-pen); }
+.ink-penciled { --nib: 4; color: var(--faded); }
 .ink-marked, .ink-supposed { color: var(--red-pen); }
 
 .square:enabled, .ink-supposed { border-style: dashed; }
@@ -67,6 +69,8 @@
 .dot { fill: white; }
 .clue text { fill: var(--faded); font: 700 12px var(--font-sans); text-anchor: middle; dominant-baseline: central; }
 .halo { fill: transparent; transition: fill 0.15s; }
+.clue:enabled[aria-pressed="false"] .halo { fill: #2c2a2610; }
+.clue:enabled[aria-pressed="false"]:hover .halo { fill: var(--highlighter); }
 .clue[aria-pressed="true"] .halo { fill: var(--amber); }
 .clue[aria-pressed="true"] text { fill: var(--print); }
 .clue.broken[aria-pressed] .halo { fill: #ff8d80; }

@@ -14,7 +14,7 @@ pub view Board(side: Side, clues: [Clue], scene: Scene, on.act: Action) {
       if scene.cited.has(clue) {
         <Highlight cells={clue.cells(side)} is_broken={scene.broken == clue}/>
       }
-      <ClueMark clue={clue} scene={scene}/>
+      <ClueMark clue={clue} scene={scene} on.cite={on.act(:cite(clue))}/>
     }
   </div>
 }
@@ -70,7 +70,7 @@ fn tracks_of(clue: Clue) -> (Int, Int) {
   }
 }
 
-view ClueMark(clue: Clue, scene: Scene) {
+view ClueMark(clue: Clue, scene: Scene, on.cite) {
   <button
     class="plain clue"
     class.broken={scene.broken == clue}
@@ -78,7 +78,8 @@ view ClueMark(clue: Clue, scene: Scene) {
     style.grid-column={tracks_of(clue).1}
     aria-label={clue.label()}
     aria-pressed={scene.cited.has(clue)}
-    disabled
+    disabled={not scene.citable.has(clue)}
+    on.click={on.cite()}
   >
     <svg viewBox="-10 -10 20 20" aria-hidden="true">
       <circle class="halo" r="10"/>

@@ -3,13 +3,12 @@ import ../desk/desk { Action }
 import ../rules/grid { Digit, Side }
 import ./pen { Numeral }
 
-pub view Keypad(side: Side, chosen: Digit?, is_enabled: Bool = true, on.act: Action) {
+pub view Keypad(side: Side, chosen: Digit?, on.act: Action) {
   <div class="keypad" role="group" aria-label="Numbers">
     for digit in 1..=side {
       <button
         aria-label="Number {digit}"
         aria-pressed={chosen == digit}
-        disabled={not is_enabled}
         on.click={on.act(:enter(digit))}
       >
         <Numeral digit={digit}/>

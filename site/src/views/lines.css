@@ -25,6 +25,9 @@ li {
 li p { margin: 0; }
 li[aria-current] { color: var(--blue-pen); background: #ffe45c38; }
 
+.faulty .reason, .faulty .answer { text-decoration: line-through 1.5px #c9281e99; }
+.lines .own, .own .margin :global(svg) { color: var(--green-pen); }
+
 .margin {
   position: absolute;
   left: 0;

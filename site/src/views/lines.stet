@@ -13,7 +13,7 @@ pub view Lines(desk: Desk, on.act: Action) {
   }
 
   task keep_in_view {
-    restart on desk.line
+    restart on desk.line, desk.marking.correction.steps.size
 
     Window.scroll_into_view("current-line")
   }
@@ -26,15 +26,22 @@ pub view Lines(desk: Desk, on.act: Action) {
         <UnreadLine line={i}/>
       }
     }
+    for i, step in desk.marking.correction.steps key i {
+      <PlayersLine step={step} is_current={i == desk.marking.correction.steps.size - 1}/>
+    }
   </ol>
 }
 
 view PupilsLine(desk: Desk, line: Int, on.turn) {
   live argument = desk.marking.homework.working.lines[line]
-  live is_current = line == desk.line
-  live is_faulty = @is_current and desk.marking.is_caught()
+  live is_current = line == desk.line and desk.marking.correction.steps.is_empty()
+  live is_faulty = line == desk.line and desk.marking.is_caught()
 
-  <li id={if @is_current { "current-line" }} aria-current={if @is_current { "step" }}>
+  <li
+    class.faulty={@is_faulty}
+    id={if @is_current { "current-line" }}
+    aria-current={if @is_current { "step" }}
+  >
     <span class="margin">
       if @is_faulty { <Cross/> } else if line < desk.marking.ticked { <Tick/> }
       "{line + 1}"
@@ -46,6 +53,13 @@ view PupilsLine(desk: Desk, line: Int, on.turn) {
       " {sentences(@argument).join(" ")}"
     </p>
     if @is_current { <p class="cites">"Cites {citation(@argument.step)}"</p> }
+  </li>
+}
+
+view PlayersLine(step: Step, is_current: Bool) {
+  <li class="own" id={if is_current { "current-line" }} aria-current={if is_current { "step" }}>
+    <span class="margin"><Tick/></span>
+    <p><span class="answer">{placement(step)}</span>" From {citation(step)}"</p>
   </li>
 }
 

@@ -17,6 +17,14 @@ footer > :not(.primary, .red-pen) { border: 1px solid #b9ab6c; background: #fffd
 footer > :enabled:hover { filter: brightness(1.08); }
 .setback p[role="status"] { color: #a31d15; font-weight: 600; }
 
+.chips { display: flex; flex-wrap: wrap; gap: 0.35rem; }
+.chips button { padding: 0 0.75rem; border: 1px dashed #8f8246; border-radius: 1.2rem; background: none; }
+.chips button[aria-pressed="true"] { border: 1px solid #c99700; color: var(--print); background: var(--amber); }
+
+.report { display: flex; gap: 0.5rem 2rem; margin: 0; }
+.report dt { color: #4a4430; font-size: 0.8rem; }
+.report dd { margin: 0; font: 700 1.6rem/1.2 var(--font-heading); }
+
 @media (max-width: 820px) {
   .note { margin: 0.6rem; padding: 0.75rem; }
   h2 { font-size: 1.1rem; }

@@ -3,7 +3,9 @@ import icons { Icon }
 import ../desk/advice { guidance, heading }
 import ../desk/attempt { Attempt }
 import ../desk/desk { Action, Desk }
+import ../desk/draft { Draft }
 import ../rules/grid { Side }
+import ../rules/marking { Marking }
 import ./keypad { Keypad }
 
 pub view Note(desk: Desk, on.act: Action) {
@@ -17,7 +19,12 @@ pub view Note(desk: Desk, on.act: Action) {
         attempt={attempt}
         on.act={on.act(value)}
       />
-      :caught(_) => {}
+      :caught(_) => <footer>
+        <button class="primary" on.click={on.act(:submit)}>"Finish the grid"</button>
+      </footer>
+      :choosing => {}
+      :drafting(draft) => <Drafting desk={desk} draft={draft} on.act={on.act(value)}/>
+      :finished => <Report marking={desk.marking}/>
     }
   </section>
 }
@@ -46,4 +53,38 @@ view Challenging(side: Side, attempt: Attempt, on.act: Action) {
     </button>
     <button on.click={on.act(:withdraw)}>"Withdraw"</button>
   </footer>
+}
+
+view Drafting(desk: Desk, draft: Draft, on.act: Action) {
+  // The board's signs are small on a phone, so the clues that touch the cell are offered here too.
+  live offered = desk.marking.homework.answer.clues.filter(clue => {
+    draft.cites.has(clue) or clue.cells(desk.side()).has(draft.cell)
+  })
+
+  <div class="chips" role="group" aria-label="Clues to cite">
+    for clue in @offered key clue.label() {
+      <button
+        aria-label="Cite {clue.label()}"
+        aria-pressed={draft.cites.has(clue)}
+        disabled={not draft.can_toggle(clue)}
+        on.click={on.act(:cite(clue))}
+      >
+        {clue.label()}
+      </button>
+    }
+  </div>
+  <Keypad side={desk.side()} chosen={draft.digit} on.act={on.act(value)}/>
+  <footer>
+    <button class="primary" disabled={draft.ready_step() is none} on.click={on.act(:submit)}>
+      <Icon name={icons.pen_tool}/>"Ink it in"
+    </button>
+  </footer>
+}
+
+view Report(marking: Marking) {
+  <dl class="report">
+    <div><dt>"Failed challenges"</dt><dd>"{marking.failed_challenges}"</dd></div>
+    <div><dt>"Unsound steps"</dt><dd>"{marking.unsound_steps}"</dd></div>
+    <div><dt>"Hints"</dt><dd>"{marking.hints()}"</dd></div>
+  </dl>
 }

@@ -1,0 +1,55 @@
+import test_tabs { BrowserTab, css, open_tab }
+import ./player {
+  board_in, catch_the_slip, finish_the_grid, heading, highlights_just, ink, put, score, status,
+}
+
+with test_tabs
+
+fn after_the_slip() -> BrowserTab {
+  tab = open_tab("/")
+  catch_the_slip(tab)
+  tab
+}
+
+test "the player takes over from just before the slip, and finishes" {
+  tab = after_the_slip()
+  expect heading(tab) == "Finish the grid: 7 to go"
+  expect board_in(tab, "pupil") == ".3.4 .... .... 2.3."
+  finish_the_grid(tab)
+  expect board_in(tab, "player") == "1... 421. .14. ...1"
+  expect heading(tab) == "Marked and corrected" and score(tab) == "10/10"
+}
+
+test "a right number is refused with a counterexample until its sign is cited" {
+  tab = after_the_slip()
+  ink(tab, "C3", 4)
+  expect status(tab).starts_with("That doesn't follow: your clues also allow C3 = 1")
+  expect board_in(tab, "supposed") == ".... ..4. .41. ...."
+  expect score(tab) == "9/10" and tab.is_disabled("Ink it in")
+  tab.click("D3 < C3")
+  tab.click("Cite column C")
+  expect highlights_just(tab, ["row 3", "D3 < C3"])
+  expect board_in(tab, "penciled") == ".... .... ..4. ...."
+  tab.click("Ink it in")
+  expect tab.texts(css(".own p")) == ["C3 = 4 From row 3 · D3 < C3"]
+  expect heading(tab) == "Finish the grid: 6 to go"
+}
+
+test "a wrong number is never written, and shows in the report" {
+  tab = after_the_slip()
+  ink(tab, "A1", 2)
+  ink(tab, "A1", 3)
+  expect board_in(tab, "player") == ".... .... .... ...."
+  finish_the_grid(tab)
+  expect tab.texts(css(".report dd")) == ["0", "2", "0"] and score(tab) == "8/10"
+}
+
+test "a sixth clue can't be cited, and another cell starts afresh" {
+  tab = after_the_slip()
+  put(tab, "B2", 2)
+  for clue in ["row 1", "row 3", "row 4"] { tab.click(clue) }
+  expect tab.is_disabled("column A") and status(tab).starts_with("A step can cite only 5 clues")
+  tab.click("D4, blank")
+  expect highlights_just(tab, ["row 4", "column D"]) and tab.is_disabled("Ink it in")
+  expect board_in(tab, "penciled") == ".... .... .... ...."
+}
