@@ -63,3 +63,14 @@ test "only the cited blanks take marks, and a withdrawn challenge leaves none be
   expect board_in(tab, "marked") == ".... .... .... ...."
   expect tab.is_disabled("Show my counterexample")
 }
+
+test "the pupil gloats over a failed challenge, and blushes at a good one" {
+  tab = open_tab("/")
+  tick(tab, 4)
+  challenge_with(tab, "B2", 3)
+  expect tab.count(css(".chatter .mood-smug")) == 1
+  put(tab, "B2", 1)
+  tab.click("Show my counterexample")
+  expect tab.count(css(".chatter .mood-sheepish")) == 1
+  expect tab.has_text(css(".chatter"), "But I got the right answer")
+}

@@ -42,7 +42,18 @@ dd {
 .frame { flex: 1; display: grid; place-items: center; container-type: size; }
 .rubric { margin: 0; color: var(--faded); font-size: 0.85rem; text-align: center; text-wrap: balance; }
 
+.chatter { display: flex; gap: 0.6rem; align-items: center; padding: 0.6rem 1.25rem 0; }
+
+.chatter p {
+  margin: 0;
+  padding: 0.5rem 0.95rem;
+  border: 1.5px solid var(--print);
+  border-radius: 1.1rem 1.1rem 1.1rem 0.15rem;
+  background: white;
+}
+
 @media (max-width: 820px) {
+  .chatter { --portrait-size: 3.75rem; order: 1; padding-top: 0; font-size: 0.85rem; }
   .book { display: block; max-width: 32rem; height: auto; margin: auto; }
   .squared { gap: 0.25rem; padding: 0.6rem 0.75rem; border-radius: 10px 10px 0 0; box-shadow: none; }
   .ruled { border-radius: 0 0 10px 10px; box-shadow: none; }

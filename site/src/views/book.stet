@@ -1,11 +1,13 @@
 // The open exercise book, with the puzzle on the left and the working on the right.
 import ../desk/desk { Action, Desk }
+import ../desk/remark { Remark, remark_on }
 import ../desk/scene { scene_of }
 import ../rules/marking { full_marks }
 import ../rules/sheet { Pupil, Sheet }
 import ./board { Board }
 import ./lines { Lines }
 import ./note { Note }
+import ./portrait { Portrait }
 
 pub view Book(sheet: Sheet, desk: Desk, on.act: Action) {
   <main class="book">
@@ -29,6 +31,7 @@ pub view Book(sheet: Sheet, desk: Desk, on.act: Action) {
       <Rubric pupil={sheet.pupil}/>
     </section>
     <section class="leaf ruled" aria-label="The marking">
+      <Chatter pupil={sheet.pupil} remark={remark_on(desk)}/>
       <Lines desk={desk} on.act={on.act(value)}/>
       <Note desk={desk} on.act={on.act(value)}/>
     </section>
@@ -40,4 +43,11 @@ view Rubric(pupil: Pupil) {
     "Each row and column has 1 to {pupil.side} once. A sign points at the smaller number."
     if pupil.dots > 0 { " A dot joins numbers that are one apart." }
   </p>
+}
+
+view Chatter(pupil: Pupil, remark: Remark) {
+  <div class="chatter">
+    <Portrait pupil={pupil} mood={remark.mood}/>
+    <p><span class="sr-only">"{pupil.title} says: "</span>{remark.words}</p>
+  </div>
 }

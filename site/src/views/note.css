@@ -1,4 +1,5 @@
 .note {
+  position: relative;
   display: grid;
   gap: 0.6rem;
   margin: 0 1.25rem 1.25rem;
@@ -25,7 +26,21 @@ footer > :enabled:hover { filter: brightness(1.08); }
 .report dt { color: #4a4430; font-size: 0.8rem; }
 .report dd { margin: 0; font: 700 1.6rem/1.2 var(--font-heading); }
 
+.sticker { position: absolute; top: -4.25rem; right: 0; width: 7.5rem; rotate: 12deg; filter: drop-shadow(0 2px 2px #0005); }
+.sticker path { fill: #d5dae0; stroke: white; stroke-width: 4; stroke-linejoin: round; }
+.sticker.gold path { fill: var(--amber); }
+.sticker text { fill: var(--print); font: 700 30px var(--font-heading); text-anchor: middle; }
+
+@media (prefers-reduced-motion: no-preference) {
+  .sticker { animation: stick 0.5s cubic-bezier(0.3, 1.5, 0.6, 1); }
+}
+
+@keyframes stick {
+  from { opacity: 0; scale: 0.2; rotate: -90deg; }
+}
+
 @media (max-width: 820px) {
   .note { margin: 0.6rem; padding: 0.75rem; }
   h2 { font-size: 1.1rem; }
+  .sticker { top: -2.4rem; width: 5rem; }
 }

@@ -5,7 +5,7 @@ import ../desk/attempt { Attempt }
 import ../desk/desk { Action, Desk }
 import ../desk/draft { Draft }
 import ../rules/grid { Side }
-import ../rules/marking { Marking }
+import ../rules/marking { Marking, full_marks }
 import ./keypad { Keypad }
 
 pub view Note(desk: Desk, on.act: Action) {
@@ -87,4 +87,14 @@ view Report(marking: Marking) {
     <div><dt>"Unsound steps"</dt><dd>"{marking.unsound_steps}"</dd></div>
     <div><dt>"Hints"</dt><dd>"{marking.hints()}"</dd></div>
   </dl>
+  <svg
+    class="sticker"
+    class.gold={marking.score() == full_marks}
+    viewBox="-50 -50 100 100"
+    role="img"
+    aria-label="{marking.score()} out of {full_marks}"
+  >
+    <path d="M0-44L16-21L43-13L26 9L27 37L0 28L-27 37L-26 9L-43-13L-16-21Z"/>
+    <text y="11">"{marking.score()}"</text>
+  </svg>
 }
