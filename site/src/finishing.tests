@@ -53,3 +53,16 @@ test "a sixth clue can't be cited, and another cell starts afresh" {
   expect highlights_just(tab, ["row 4", "column D"]) and tab.is_disabled("Ink it in")
   expect board_in(tab, "penciled") == ".... .... .... ...."
 }
+
+test "a hint picks a cell and its clues, and is paid for only once" {
+  tab = after_the_slip()
+  tab.click("Hint, for one mark")
+  tab.click("D4, blank")
+  expect tab.count(css(".hint")) == 0
+  tab.click("Hint, for one mark")
+  expect tab.texts(css(".hint")) == ["What's highlighted is enough to settle A1."]
+  expect highlights_just(tab, ["row 1"])
+  finish_the_grid(tab)
+  expect tab.texts(css(".report dd")) == ["0", "0", "1"]
+  expect tab.texts(css(".sticker text")) == ["9"]
+}

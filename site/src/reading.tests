@@ -1,5 +1,5 @@
 import test_tabs { css, open_tab }
-import ./player { board_in, heading, highlights_just, status, tick }
+import ./player { board_in, heading, highlights_just, score, status, tick }
 
 with test_tabs
 
@@ -34,4 +34,19 @@ test "someone who ticks every line is sent back" {
   tab = open_tab("/")
   tick(tab, 11)
   expect status(tab).starts_with("You've ticked every line") and tab.is_disabled("It follows")
+}
+
+test "three hints close in on the slip, for a mark each" {
+  tab = open_tab("/")
+  hints = [
+    "Look out for a misread sign.",
+    "Line 5 has a misread sign.",
+    "Challenge line 5, and mark a 1 in B2.",
+  ]
+  for hint in hints {
+    tab.click("Hint, for one mark")
+    expect tab.texts(css(".hint")) == [hint]
+  }
+
+  expect score(tab) == "7/10" and not tab.is_visible("Hint, for one mark")
 }

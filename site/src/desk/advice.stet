@@ -35,6 +35,29 @@ pub fn guidance(desk: Desk) -> Text {
   }
 }
 
+pub fn hint(desk: Desk) -> Text? {
+  marking = desk.marking
+  match desk.stage {
+    :reading | :challenging(_) => slip_hint(marking.homework, marking.slip_hints)
+    :drafting(draft) => {
+      step = try marking.step_hints.last()
+      if (step.cell, step.cites) != (draft.cell, draft.cites) { return none }
+      "What's highlighted is enough to settle {step.cell.label()}."
+    }
+    else => none
+  }
+}
+
+fn slip_hint(homework: Homework, hints_taken: Int) -> Text? {
+  (slip, line) = (homework.slip, homework.slip_at + 1)
+  match hints_taken {
+    0 => none
+    1 => "Look out for {slip.kind.label}."
+    2 => "Line {line} has {slip.kind.label}."
+    else => "Challenge line {line}, and mark a {slip.missed.digit} in {slip.missed.cell.label()}."
+  }
+}
+
 // A failed challenge is told only what's wrong with its marks, and not whether the line is sound.
 fn on_attempt(attempt: Attempt, step: Step) -> Text {
   cell = step.cell.label()

@@ -1,7 +1,7 @@
 // What the player is in the middle of. Unlike the marking, none of this is saved or scored.
 import ../rules/clue { Clue }
 import ../rules/grid { Cell, Digit, Grid, Side }
-import ../rules/marking { Marking }
+import ../rules/marking { Marking, most_slip_hints }
 import ../rules/search { blanks_under }
 import ../rules/step { Step }
 import ./attempt { Attempt }
@@ -51,10 +51,12 @@ pub type Action =
   | erase
   | cite(Clue)
   | submit
+  | hint
 
 // An action that makes no sense at this stage does nothing.
 pub fn Desk.act(edit self, action: Action) {
   if action is :enter(digit) and digit > @side() { return }
+  if action == :hint { return @take_hint() }
   match copy @stage {
     :reading => @act_on_reading(action)
     :challenging(attempt) => @stage = @after_challenging(attempt, action)
@@ -62,6 +64,23 @@ pub fn Desk.act(edit self, action: Action) {
     :choosing => if action is :select(cell) and @is_open(cell) { @stage = :drafting(Draft(cell)) }
     :drafting(draft) => @stage = @after_drafting(draft, action)
     :finished => {}
+  }
+}
+
+pub fn Desk.has_hint(self) -> Bool {
+  match @stage {
+    :reading | :challenging(_) => @marking.slip_hints < most_slip_hints
+    :choosing | :drafting(_) => true
+    :caught(_) | :finished => false
+  }
+}
+
+// A hint about the grid picks a cell and cites its clues, and leaves the number to the player.
+fn Desk.take_hint(edit self) {
+  if not @has_hint() { return }
+  @marking.hint()
+  if @marking.is_caught() and @marking.correction.suggestion() is some(step) {
+    @stage = :drafting(Draft { cell: step.cell, cites: step.cites })
   }
 }
 

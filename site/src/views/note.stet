@@ -1,10 +1,9 @@
 // The sticky note that says what to do next, and has the buttons to do it.
 import icons { Icon }
-import ../desk/advice { guidance, heading }
+import ../desk/advice { guidance, heading, hint }
 import ../desk/attempt { Attempt }
 import ../desk/desk { Action, Desk }
 import ../desk/draft { Draft }
-import ../rules/grid { Side }
 import ../rules/marking { Marking, full_marks }
 import ./keypad { Keypad }
 
@@ -12,47 +11,58 @@ pub view Note(desk: Desk, on.act: Action) {
   <section class="note" class.setback={desk.is_setback()} aria-label="Your move">
     <h2>{heading(desk)}</h2>
     <p role="status">{guidance(desk)}</p>
+    if hint(desk) is some(words) {
+      <p class="hint" role="alert"><Icon name={icons.lightbulb}/>{words}</p>
+    }
     match desk.stage {
-      :reading => <Reading desk={desk} on.act={on.act(value)}/>
-      :challenging(attempt) => <Challenging
+      :challenging(attempt) => <Keypad
         side={desk.side()}
-        attempt={attempt}
+        chosen={attempt.mark_at(attempt.cursor)}
         on.act={on.act(value)}
       />
-      :caught(_) => <footer>
-        <button class="primary" on.click={on.act(:submit)}>"Finish the grid"</button>
-      </footer>
-      :choosing => {}
       :drafting(draft) => <Drafting desk={desk} draft={draft} on.act={on.act(value)}/>
       :finished => <Report marking={desk.marking}/>
+      else => {}
     }
+    <footer>
+      <Buttons desk={desk} on.act={on.act(value)}/>
+      if desk.has_hint() {
+        <button class="end" aria-label="Hint, for one mark" on.click={on.act(:hint)}>
+          "Hint"<small>"−1"</small>
+        </button>
+      }
+    </footer>
   </section>
 }
 
-view Reading(desk: Desk, on.act: Action) {
-  live is_at_end = desk.line == desk.marking.last_line_read() and desk.line < desk.marking.ticked
-
-  <footer>
-    <button aria-label="Previous line" disabled={desk.line == 0} on.click={on.act(:back)}>
-      <Icon name={icons.arrow_left}/>
-    </button>
-    <button class="primary" disabled={@is_at_end} on.click={on.act(:tick)}>
-      <Icon name={icons.check}/>"It follows"
-    </button>
-    <button class="red-pen" on.click={on.act(:challenge)}>
-      <Icon name={icons.pen_line}/>"Challenge it"
-    </button>
-  </footer>
-}
-
-view Challenging(side: Side, attempt: Attempt, on.act: Action) {
-  <Keypad side={side} chosen={attempt.mark_at(attempt.cursor)} on.act={on.act(value)}/>
-  <footer>
-    <button class="red-pen" disabled={not attempt.is_ready()} on.click={on.act(:submit)}>
-      "Show my counterexample"
-    </button>
-    <button on.click={on.act(:withdraw)}>"Withdraw"</button>
-  </footer>
+view Buttons(desk: Desk, on.act: Action) {
+  match desk.stage {
+    :reading => {
+      is_at_end = desk.line == desk.marking.last_line_read() and desk.line < desk.marking.ticked
+      <button aria-label="Previous line" disabled={desk.line == 0} on.click={on.act(:back)}>
+        <Icon name={icons.arrow_left}/>
+      </button>
+      <button class="primary" disabled={is_at_end} on.click={on.act(:tick)}>
+        <Icon name={icons.check} class="wide-only"/>"It follows"
+      </button>
+      <button class="red-pen" on.click={on.act(:challenge)}>
+        <Icon name={icons.pen_line} class="wide-only"/>"Challenge it"
+      </button>
+    }
+    :challenging(attempt) => {
+      <button class="red-pen" disabled={not attempt.is_ready()} on.click={on.act(:submit)}>
+        "Show my counterexample"
+      </button>
+      <button on.click={on.act(:withdraw)}>"Withdraw"</button>
+    }
+    :caught(_) => <button class="primary" on.click={on.act(:submit)}>"Finish the grid"</button>
+    :drafting(draft) => {
+      <button class="primary" disabled={draft.ready_step() is none} on.click={on.act(:submit)}>
+        <Icon name={icons.pen_tool}/>"Ink it in"
+      </button>
+    }
+    :choosing | :finished => {}
+  }
 }
 
 view Drafting(desk: Desk, draft: Draft, on.act: Action) {
@@ -74,11 +84,6 @@ view Drafting(desk: Desk, draft: Draft, on.act: Action) {
     }
   </div>
   <Keypad side={desk.side()} chosen={draft.digit} on.act={on.act(value)}/>
-  <footer>
-    <button class="primary" disabled={draft.ready_step() is none} on.click={on.act(:submit)}>
-      <Icon name={icons.pen_tool}/>"Ink it in"
-    </button>
-  </footer>
 }
 
 view Report(marking: Marking) {
