@@ -25,7 +25,8 @@ li {
 li p { margin: 0; }
 li[aria-current] { color: var(--blue-pen); background: #ffe45c38; }
 
-.faulty .reason, .faulty .answer { text-decoration: line-through 1.5px #c9281e99; }
+.lines .faulty { background: #ff6a5a1f; }
+.faulty .answer { text-decoration: line-through 2px var(--red-pen); }
 .lines .own, .own .margin :global(svg) { color: var(--green-pen); }
 
 .margin {

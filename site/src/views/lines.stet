@@ -12,10 +12,12 @@ pub view Lines(desk: Desk, on.act: Action) {
     desk.marking.homework.working.lines.size
   }
 
+  // The note below changes height, and may cover the line. A phone shows only that line anyway.
   task keep_in_view {
-    restart on desk.line, desk.marking.correction.steps.size
+    restart on desk.line, desk.stage, desk.marking.moves.size
 
-    Window.scroll_into_view("current-line")
+    await next_draw()
+    if not Window.matches_media("(max-width: 820px)") { Window.scroll_into_view("current-line") }
   }
 
   <ol class="lines" aria-label="The working">

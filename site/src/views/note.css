@@ -9,7 +9,7 @@
   box-shadow: 0 1px 2px #0003, 0 10px 14px -8px #0005;
 }
 
-h2 { margin: 0; font-size: 1.25rem; }
+h2 { margin: 0; font: 700 1.4rem/1.2 var(--font-heading); }
 p { margin: 0; color: #4a4430; font-size: 0.92rem; line-height: 1.4; }
 footer { display: flex; flex-wrap: wrap; gap: 0.5rem; align-items: center; }
 footer > * { min-height: 2.6rem; }
@@ -17,6 +17,8 @@ footer > :not(.primary, .red-pen) { border: 1px solid #b9ab6c; background: #fffd
 .red-pen { color: white; background: var(--red-pen); }
 footer > :enabled:hover { filter: brightness(1.08); }
 .setback p[role="status"] { color: #a31d15; font-weight: 600; }
+
+.hint { display: flex; gap: 0.4rem; align-items: center; color: var(--print); font-weight: 600; }
 
 .chips { display: flex; flex-wrap: wrap; gap: 0.35rem; }
 .chips button { padding: 0 0.75rem; border: 1px dashed #8f8246; border-radius: 1.2rem; background: none; }

@@ -20,6 +20,9 @@ pub view Note(desk: Desk, on.act: Action) {
         chosen={attempt.mark_at(attempt.cursor)}
         on.act={on.act(value)}
       />
+      :caught(_) => <p class="aside">
+        "The red numbers obey every clue that the line cites. No other clue counts."
+      </p>
       :drafting(draft) => <Drafting desk={desk} draft={draft} on.act={on.act(value)}/>
       :finished => <Report marking={desk.marking}/>
       else => {}
@@ -55,7 +58,8 @@ view Buttons(desk: Desk, on.act: Action) {
       </button>
       <button on.click={on.act(:withdraw)}>"Withdraw"</button>
     }
-    :caught(_) => <button class="primary" on.click={on.act(:submit)}>"Finish the grid"</button>
+    // This is at the far end, so that a double click can't skip the counterexample.
+    :caught(_) => <button class="primary end" on.click={on.act(:submit)}>"Finish the grid"</button>
     :drafting(draft) => {
       <button class="primary" disabled={draft.ready_step() is none} on.click={on.act(:submit)}>
         <Icon name={icons.pen_tool}/>"Ink it in"
