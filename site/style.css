@@ -20,6 +20,9 @@ body { min-height: 100dvh; background: radial-gradient(120% 90% at 50% 0, #35584
 .desk { max-width: 78rem; margin: auto; padding: 0 1.75rem 1.75rem; background: none; outline: none; }
 
 .masthead { display: flex; gap: 0.5rem; align-items: center; height: 4.5rem; color: var(--paper); }
+.masthead button { min-height: 2.4rem; border: 1px solid #ffffff40; color: inherit; background: #ffffff12; }
+.masthead button:hover { background: #ffffff2b; }
+.masthead button:focus-visible { outline-color: var(--amber); }
 .masthead h1 { margin: 0 auto 0 0; font-size: 1.6rem; line-height: 1.1; }
 
 @media (max-width: 820px) {

@@ -1,16 +1,24 @@
-import ./desk/desk { Desk }
-import ./rules/author { homework_for }
-import ./rules/marking { Marking }
-import ./rules/sheet { Sheet }
+import icons { Icon }
+import site
+import ./session
 import ./views/book { Book }
+import ./views/pile { Pile }
 
-const first_sheet = Sheet { pupil: :pip, number: 1 }
+const config = site.Config { base: "./" }
 
 view Page() {
-  var desk = Desk(Marking(homework_for(first_sheet)))
+  var shows_pile = false
 
   <div class="desk light">
-    <header class="masthead"><h1>"Mark the Solver's Homework"</h1></header>
-    <Book sheet={first_sheet} desk={@desk} on.act={@desk.act(value)}/>
+    <header class="masthead">
+      <h1>"Mark the Solver's Homework"</h1>
+      <button aria-label="Homework pile" on.click={@shows_pile = true}>
+        <Icon name={icons.layers}/><span class="wide-only">"Homework pile"</span>
+      </button>
+    </header>
+    <Book sheet={session.open_sheet} desk={session.open_desk} on.act={session.act(value)}/>
+    if @shows_pile {
+      <Pile book={session.saved} current={session.open_sheet} on.close={@shows_pile = false}/>
+    }
   </div>
 }

@@ -24,7 +24,15 @@ pub type Desk {
 }
 
 pub fn Desk.new(marking: Marking) -> Desk {
-  Desk { marking, stage: :reading, line: marking.last_line_read() }
+  filling = marking.counterexample
+    else return Desk { marking, stage: :reading, line: marking.last_line_read() }
+  stage = if marking.correction.steps.is_empty() {
+    Stage.caught(filling)
+  } else {
+    between_steps(marking)
+  }
+
+  Desk { marking, stage, line: marking.homework.slip_at }
 }
 
 pub fn Desk.step(self) -> read Step { @marking.homework.working.step(@line) }
@@ -52,6 +60,7 @@ pub type Action =
   | cite(Clue)
   | submit
   | hint
+  | start_over
 
 // An action that makes no sense at this stage does nothing.
 pub fn Desk.act(edit self, action: Action) {
@@ -63,7 +72,7 @@ pub fn Desk.act(edit self, action: Action) {
     :caught(_) => if action == :submit { @stage = :choosing }
     :choosing => if action is :select(cell) and @is_open(cell) { @stage = :drafting(Draft(cell)) }
     :drafting(draft) => @stage = @after_drafting(draft, action)
-    :finished => {}
+    :finished => if action == :start_over { self = Desk(Marking(@marking.homework)) }
   }
 }
 

@@ -15,3 +15,9 @@ pub type SheetNumber = Int where 1 <= it <= sheets_per_pupil
 
 pub data Sheet { pupil: Pupil, number: SheetNumber }
 pub Sheet is Json
+
+// After a pupil's last sheet comes the next pupil's first.
+pub fn Sheet.next(self) -> Sheet {
+  if @number < sheets_per_pupil { return Sheet { ..self, number: @number + 1 } }
+  Sheet { pupil: Pupil.all[(Int(@pupil) + 1) % Pupil.all.size], number: 1 }
+}

@@ -1,4 +1,5 @@
 // The open exercise book, with the puzzle on the left and the working on the right.
+import ../address { link_to }
 import ../desk/desk { Action, Desk }
 import ../desk/remark { Remark, remark_on }
 import ../desk/scene { scene_of }
@@ -33,7 +34,7 @@ pub view Book(sheet: Sheet, desk: Desk, on.act: Action) {
     <section class="leaf ruled" aria-label="The marking">
       <Chatter pupil={sheet.pupil} remark={remark_on(desk)}/>
       <Lines desk={desk} on.act={on.act(value)}/>
-      <Note desk={desk} on.act={on.act(value)}/>
+      <Note desk={desk} next_sheet={link_to(sheet.next())} on.act={on.act(value)}/>
     </section>
   </main>
 }

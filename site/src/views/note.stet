@@ -7,7 +7,7 @@ import ../desk/draft { Draft }
 import ../rules/marking { Marking, full_marks }
 import ./keypad { Keypad }
 
-pub view Note(desk: Desk, on.act: Action) {
+pub view Note(desk: Desk, next_sheet: Href, on.act: Action) {
   <section class="note" class.setback={desk.is_setback()} aria-label="Your move">
     <h2>{heading(desk)}</h2>
     <p role="status">{guidance(desk)}</p>
@@ -28,7 +28,7 @@ pub view Note(desk: Desk, on.act: Action) {
       else => {}
     }
     <footer>
-      <Buttons desk={desk} on.act={on.act(value)}/>
+      <Buttons desk={desk} next_sheet={next_sheet} on.act={on.act(value)}/>
       if desk.has_hint() {
         <button class="end" aria-label="Hint, for one mark" on.click={on.act(:hint)}>
           "Hint"<small>"−1"</small>
@@ -38,7 +38,7 @@ pub view Note(desk: Desk, on.act: Action) {
   </section>
 }
 
-view Buttons(desk: Desk, on.act: Action) {
+view Buttons(desk: Desk, next_sheet: Href, on.act: Action) {
   match desk.stage {
     :reading => {
       is_at_end = desk.line == desk.marking.last_line_read() and desk.line < desk.marking.ticked
@@ -65,7 +65,13 @@ view Buttons(desk: Desk, on.act: Action) {
         <Icon name={icons.pen_tool}/>"Ink it in"
       </button>
     }
-    :choosing | :finished => {}
+    :choosing => {}
+    :finished => {
+      <a class="button primary end" href={next_sheet}>
+        "Next sheet"<Icon name={icons.arrow_right}/>
+      </a>
+      <button on.click={on.act(:start_over)}>"Mark it again"</button>
+    }
   }
 }
 

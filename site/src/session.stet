@@ -1,0 +1,43 @@
+// The page's state: the sheet that's open, and the mark book in which each move is saved.
+import router
+import storage
+import ./address { addressed_sheet, link_to }
+import ./desk/desk { Action, Desk }
+import ./desk/mark_book { MarkBook }
+import ./rules/author { homework_for }
+import ./rules/marking { Marking }
+import ./rules/sheet { Sheet }
+
+live slot = storage.slot("mark-book", MarkBook {}, on.outside_change: catch_up())
+
+pub live saved = @slot.value
+pub var open_sheet = addressed_sheet() else @saved.latest_sheet()
+pub var open_desk = resumed(@open_sheet, @saved)
+
+fn resumed(sheet: Sheet, book: MarkBook) -> Desk {
+  Desk(Marking.replayed(homework_for(sheet), book.entry(sheet).moves))
+}
+
+task follow_address {
+  restart on addressed_sheet()
+
+  wanted = addressed_sheet() else return router.replace(link_to(@open_sheet))
+  if wanted == @open_sheet { return }
+  @open_sheet = wanted
+  @open_desk = resumed(wanted, @saved)
+}
+
+// Another tab may have the same sheet open.
+fn catch_up() {
+  if @saved.entry(@open_sheet).moves != @open_desk.marking.moves {
+    @open_desk = resumed(@open_sheet, @saved)
+  }
+}
+
+pub fn act(action: Action) {
+  moves_before = @open_desk.marking.moves.size
+  @open_desk.act(action)
+  if @open_desk.marking.moves.size == moves_before { return }
+  (current, progress) = (@open_sheet, @open_desk.marking)
+  @slot.change(book => book.record(current, progress))
+}

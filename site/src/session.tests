@@ -1,0 +1,92 @@
+import test_tabs { css, open_tab }
+import ./player {
+  board_in, catch_the_slip, challenge_with, finish_the_grid, heading, ink, score, status, tick,
+}
+
+with test_tabs
+
+test "a reload keeps each stage, and the marks that were lost" {
+  tab = open_tab("/")
+  challenge_with(tab, "B2", 3)
+  tab.reload()
+  tick(tab, 4)
+  tab.reload()
+  challenge_with(tab, "B2", 1)
+  tab.reload()
+  expect board_in(tab, "supposed") == ".... 21.. .2.. ...."
+  tab.click("Finish the grid")
+  ink(tab, "D4", 1)
+  tab.reload()
+  expect heading(tab) == "Finish the grid: 6 to go" and score(tab) == "9/10"
+  expect board_in(tab, "player") == ".... .... .... ...1"
+}
+
+test "the next sheet starts afresh, and the pile keeps the score" {
+  tab = open_tab("/")
+  catch_the_slip(tab)
+  finish_the_grid(tab)
+  tab.click("Next sheet")
+  expect board_in(tab, "printed") == "4..2 31.. .... ...3"
+  tick(tab, 4)
+  challenge_with(tab, "C3", 3)
+  expect status(tab) == "Nothing cited stops C3 from being 3. The answer is wrong, too."
+  tab.click("Homework pile")
+  expect tab.texts(css(".tally")) == ["1 of 60 marked, with 1 gold star."]
+  expect tab.is_visible("Sheet 2 begun")
+  tab.click("Sheet 1 10/10")
+  expect heading(tab) == "Marked and corrected"
+}
+
+test "marking a sheet again keeps its old score until it's finished" {
+  tab = open_tab("/")
+  tab.click("Hint, for one mark")
+  catch_the_slip(tab)
+  finish_the_grid(tab)
+  tab.click("Mark it again")
+  tab.reload()
+  expect heading(tab) == "Does line 1 of 11 follow?" and score(tab) == "10/10"
+  tab.click("Homework pile")
+  expect tab.is_visible("Sheet 1 9/10")
+  expect tab.texts(css(".tally")) == ["1 of 60 marked, with 0 gold stars."]
+  tab.click("Otto 6×6")
+  expect tab.has_text(css(".tally"), "None marked yet")
+}
+
+test "a sheet has its own address, and Back returns to the one before" {
+  tab = open_tab("/")
+  tab.click("Homework pile")
+  tab.click("Marnie 5×5")
+  tab.click("Sheet 7")
+  expect tab.address() == "/?pupil=marnie&sheet=7" and tab.count(css(".square")) == 25
+  expect tab.texts(css(".label dd")) == ["Marnie", "7", "10/10"]
+  tick(tab, 1)
+  expect open_tab("/").address() == "/?pupil=marnie&sheet=7"
+  tab.back()
+  expect heading(tab) == "Does line 1 of 11 follow?"
+}
+
+test "an address that names no sheet opens the first" {
+  tab = open_tab(each("/?pupil=otto&sheet=61", "/?pupil=nobody&sheet=2", "/?sheet=x"))
+  expect tab.address() == "/?pupil=pip&sheet=1"
+}
+
+test "two tabs on one sheet share its marking, and a tab on another sheet disturbs neither" {
+  (first, second) = (open_tab("/"), open_tab("/"))
+  tick(first, 2)
+  tick(second, 2)
+  expect heading(first) == "Does line 5 of 11 follow?"
+  first.click("Challenge it")
+  tick(open_tab("/?pupil=pip&sheet=3"), 1)
+  expect heading(first) == "What did line 5 miss?"
+  second.reload()
+  expect heading(second) == "Does line 5 of 11 follow?"
+}
+
+test "the page plays on when what's saved is damaged, or nothing can be saved" {
+  tab = open_tab("/")
+  tab.store(:local, "mark-book", "not a mark book")
+  tab.reload()
+  tab.set_storage_full(true)
+  catch_the_slip(tab)
+  expect heading(tab) == "Finish the grid: 7 to go"
+}
