@@ -1,24 +1,39 @@
 import icons { Icon }
 import site
+import widgets/shortcuts
+import ./desk/keys { commands_for }
 import ./session
 import ./views/book { Book }
+import ./views/help { Help }
 import ./views/pile { Pile }
 
 const config = site.Config { base: "./" }
 
 view Page() {
   var shows_pile = false
+  var shows_help = false
+  var listener = shortcuts.Listener()
 
-  <div class="desk light">
+  // The focus follows the cursor, since that's where Enter hands an answer in.
+  fn press(key: KeyEvent) {
+    session.act(@listener.press(key, commands_for(session.open_desk)) else return)
+    Window.focus("cursor")
+  }
+
+  <div class="desk light" on.keydown={press(event)}>
     <header class="masthead">
       <h1>"Mark the Solver's Homework"</h1>
       <button aria-label="Homework pile" on.click={@shows_pile = true}>
         <Icon name={icons.layers}/><span class="wide-only">"Homework pile"</span>
+      </button>
+      <button aria-label="How to mark" on.click={@shows_help = true}>
+        <Icon name={icons.circle_help}/><span class="wide-only">"How to mark"</span>
       </button>
     </header>
     <Book sheet={session.open_sheet} desk={session.open_desk} on.act={session.act(value)}/>
     if @shows_pile {
       <Pile book={session.saved} current={session.open_sheet} on.close={@shows_pile = false}/>
     }
+    if @shows_help { <Help on.close={@shows_help = false}/> }
   </div>
 }

@@ -8,7 +8,7 @@ import ./pen { Numeral, Ring }
 pub view Board(side: Side, clues: [Clue], scene: Scene, on.act: Action) {
   <div class="board side-{side}" role="group" aria-label="The grid">
     for square in scene.squares {
-      <Tile square={square} scene={scene} on.select={on.act(:select(square.cell))}/>
+      <Tile square={square} scene={scene} on.act={on.act(value)}/>
     }
     for i, clue in clues key i {
       if scene.cited.has(clue) {
@@ -21,16 +21,20 @@ pub view Board(side: Side, clues: [Clue], scene: Scene, on.act: Action) {
 
 fn track(position: Int) -> Int { 2 * position + 2 }
 
-view Tile(square: Square, scene: Scene, on.select) {
+view Tile(square: Square, scene: Scene, on.act: Action) {
+  live has_cursor = scene.cursor == square.cell
+
   <button
     class="plain square ink-{square.ink.name}"
     class.blank={square.digit is none}
     style.grid-row={track(square.cell.row)}
     style.grid-column={track(square.cell.column)}
     aria-label={describe(square)}
-    aria-current={if scene.cursor == square.cell { "true" }}
+    id={if @has_cursor { "cursor" }}
+    aria-current={if @has_cursor { "true" }}
     disabled={not scene.open.has(square.cell)}
-    on.click={on.select()}
+    on.click={on.act(:select(square.cell))}
+    on.keydown.enter.prevent={on.act(if @has_cursor { :submit } else { :select(square.cell) })}
   >
     if square.digit is some(digit) {
       if square.ink == :printed { "{digit}" } else { <Numeral digit={digit} key={digit}/> }

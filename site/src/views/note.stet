@@ -59,7 +59,9 @@ view Buttons(desk: Desk, next_sheet: Href, on.act: Action) {
       <button on.click={on.act(:withdraw)}>"Withdraw"</button>
     }
     // This is at the far end, so that a double click can't skip the counterexample.
-    :caught(_) => <button class="primary end" on.click={on.act(:submit)}>"Finish the grid"</button>
+    :caught(_) => <button class="primary end" autofocus on.click={on.act(:submit)}>
+      "Finish the grid"
+    </button>
     :drafting(draft) => {
       <button class="primary" disabled={draft.ready_step() is none} on.click={on.act(:submit)}>
         <Icon name={icons.pen_tool}/>"Ink it in"
@@ -67,7 +69,7 @@ view Buttons(desk: Desk, next_sheet: Href, on.act: Action) {
     }
     :choosing => {}
     :finished => {
-      <a class="button primary end" href={next_sheet}>
+      <a class="button primary end" autofocus href={next_sheet}>
         "Next sheet"<Icon name={icons.arrow_right}/>
       </a>
       <button on.click={on.act(:start_over)}>"Mark it again"</button>

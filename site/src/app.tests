@@ -1,0 +1,49 @@
+import test_tabs { BrowserTab, css, open_tab }
+import ./player { board_in, catch_the_slip, heading, put, score }
+
+with test_tabs
+
+fn press_each(tab: BrowserTab, keys: Str) {
+  for key in keys.split(' ') { tab.press(key) }
+}
+
+test "a sheet can be marked from the keyboard" {
+  tab = open_tab("/")
+  press_each(tab, "right right right right right left c down 1 backspace 6 up left 4")
+  expect board_in(tab, "marked") == ".... 4... .... ...."
+  press_each(tab, "escape c 1 enter")
+  expect heading(tab) == "Caught: a misread sign"
+  press_each(tab, "enter right 1 enter left 1 enter")
+  expect board_in(tab, "player") == "1... .... .... ...1" and score(tab) == "10/10"
+}
+
+test "Enter on another button presses it, and doesn't hand the marks in" {
+  tab = open_tab("/")
+  tab.click("Challenge it")
+  put(tab, "B1", 4)
+  tab.press_in("Withdraw", "enter")
+  expect heading(tab) == "Does line 1 of 11 follow?" and score(tab) == "10/10"
+}
+
+test "keys don't reach the book while the help is open" {
+  tab = open_tab("/")
+  tab.click("How to mark")
+  expect tab.count(css(".kind")) == 5
+  press_each(tab, "right right escape right")
+  expect heading(tab) == "Does line 2 of 11 follow?"
+}
+
+test "clicking at random never breaks the page" {
+  set_time_limit(120s)
+  tab = open_tab("/")
+  if each(false, true) { catch_the_slip(tab) }
+  tab.run_random_steps(80)
+}
+
+test "the largest grid fits a phone" {
+  set_time_limit(120s)
+  tab = open_tab("/?pupil=otto&sheet=60")
+  tab.resize(360, 740)
+  tab.click("Challenge it")
+  expect not tab.overflows_horizontally(css("html"))
+}

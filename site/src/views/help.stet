@@ -1,0 +1,58 @@
+import widgets/shortcuts { KeyCaps }
+import ../rules/marking { full_marks }
+import ../rules/slip { Kind }
+import ../rules/step { max_cites }
+import ./popup { Popup }
+
+pub view Help(on.close) {
+  <Popup title="How to mark" on.close={on.close()}>
+    <p>
+      "A line " <em>"follows"</em>
+      " if the clues that it cites, with the numbers already on the grid, leave no other answer. "
+      "Exactly one line doesn't, even though its answer may be right."
+    </p>
+    <ol>
+      <li><b>"Read"</b>" each line, and tick it if it follows. You can always turn back."</li>
+      <li>
+        <b>"Challenge"</b>" the slip, and mark a possibility that it missed. "
+        "Any that obeys the cited clues will do, and one number is enough."
+      </li>
+      <li>
+        <b>"Finish"</b>" the grid from there. Cite up to {max_cites} clues for each number, "
+        "or the pupil will catch you out."
+      </li>
+    </ol>
+    <p>
+      "You start with {full_marks} marks. A failed challenge, an unsound step or a hint costs one."
+    </p>
+    <h3>"What to look for"</h3>
+    <ul>
+      for kind in Kind.all {
+        <li class="kind"><b>"{kind.label}: "</b>{example(kind)}</li>
+      }
+    </ul>
+    <Keys/>
+  </Popup>
+}
+
+table example(kind: Kind) -> Str {
+  :overlooked_number    => "“that leaves only 3”, when it leaves 2 as well."
+  :overlooked_place     => "a row has one more blank than was checked."
+  :reversed_implication => "“a 4 would fit the sign, so it's a 4”."
+  :misread_sign         => "“greater”, where the grid says less."
+  :imagined_number      => "“column C has one”, when it hasn't."
+}
+
+view Keys() {
+  <div class="wide-only">
+    <h3>"Keys"</h3>
+    <ul class="keys">
+      <li><KeyCaps keys="left"/><KeyCaps keys="right"/>"lines, or blanks"</li>
+      <li><KeyCaps keys="c"/>"challenge"</li>
+      <li><KeyCaps keys="escape"/>"withdraw"</li>
+      <li><KeyCaps keys="1"/>"to"<KeyCaps keys="6"/>"write"</li>
+      <li><KeyCaps keys="backspace"/>"erase"</li>
+      <li><KeyCaps keys="enter"/>"hand it in"</li>
+    </ul>
+  </div>
+}
