@@ -26,10 +26,10 @@ test "the next sheet starts afresh, and the pile keeps the score" {
   catch_the_slip(tab)
   finish_the_grid(tab)
   tab.click("Next sheet")
-  expect board_in(tab, "printed") == "4..2 31.. .... ...3"
-  tick(tab, 4)
-  challenge_with(tab, "C3", 3)
-  expect status(tab) == "Nothing cited stops C3 from being 3. The answer is wrong, too."
+  expect board_in(tab, "printed") == "1.2. 3... ...3 4..."
+  tick(tab, 3)
+  challenge_with(tab, "C4", 3)
+  expect status(tab) == "Nothing cited stops C4 from being 3. The answer is wrong, too."
   tab.click("Homework pile")
   expect tab.texts(css(".tally")) == ["1 of 60 marked, with 1 gold star."]
   expect tab.is_visible("Sheet 2 begun")

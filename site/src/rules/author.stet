@@ -19,22 +19,29 @@ data Plan { kind: Kind, is_lucky: Bool, earliest_line: Int }
 
 pub fn homework_for(sheet: Sheet) -> Homework {
   var rng = random.stream(sheet.number, Int(sheet.pupil))
-  plan = Plan {
-    kind: kind_for(sheet),
-    is_lucky: rng.below(3) > 0,
-    earliest_line: rng.between(2, sheet.pupil.blanks / 2),
-  }
-
+  plan = plan_for(edit rng, sheet)
   loop {
     if draft(edit rng, sheet.pupil, plan) is some(homework) { return homework }
   }
 }
 
-// Each run of five sheets has every kind of slip, in a new order.
-fn kind_for(sheet: Sheet) -> Kind {
-  (run, place) = ((sheet.number - 1) / Kind.all.size, (sheet.number - 1) % Kind.all.size)
-  var rng = random.stream(-run, Int(sheet.pupil))
-  shuffled(edit rng, Kind.all)[place]
+// Each run of five sheets has every kind of slip, and has them spread from early to late.
+const run_size = Kind.all.size
+
+fn plan_for(edit rng: Rng, sheet: Sheet) -> Plan {
+  span = sheet.pupil.blanks / 2 - 1
+  Plan {
+    kind: Kind.all[dealt(sheet, seed: 0)],
+    is_lucky: rng.below(3) > 0,
+    earliest_line: 2 + (dealt(sheet, seed: 200) * span + rng.below(span)) / run_size,
+  }
+}
+
+// A number below run_size, which no other sheet in the run is dealt for the same seed.
+fn dealt(sheet: Sheet, seed: Int) -> Int {
+  (run, place) = ((sheet.number - 1) / run_size, (sheet.number - 1) % run_size)
+  var dealer = random.stream(seed - run, Int(sheet.pupil))
+  shuffled(edit dealer, List.filled_by(run_size, i => i))[place]
 }
 
 fn draft(edit rng: Rng, pupil: Pupil, plan: Plan) -> Homework? {

@@ -42,5 +42,5 @@ test "a pupil's first five sheets have every kind of slip, and both lucky and wr
 test "a sheet doesn't change" {
   homework = homework_for(Sheet { pupil: :otto, number: 60 })
   expect picture_of(homework.working.before(homework.slip_at))
-    == "341... 5...32 4...5. ..5264 ..4..6 ....41"
+    == ".3.246 4....3 .4.152 .12... 2.4..1 .653.."
 }
