@@ -17,7 +17,7 @@ view Page() {
   // The focus follows the cursor, since that's where Enter hands an answer in.
   fn press(key: KeyEvent) {
     session.act(@listener.press(key, commands_for(session.open_desk)) else return)
-    Window.focus("cursor")
+    if session.open_desk.stage is :challenging(_) | :drafting(_) { Window.focus("cursor") }
   }
 
   <div class="desk light" on.keydown={press(event)}>

@@ -66,3 +66,9 @@ test "a hint picks a cell and its clues, and is paid for only once" {
   expect tab.texts(css(".report dd")) == ["0", "0", "1"]
   expect tab.texts(css(".sticker text")) == ["9"]
 }
+
+test "a double click doesn't buy a hint by accident" {
+  tab = open_tab("/")
+  tab.double_click("Hint, for one mark")
+  expect score(tab) == "9/10"
+}

@@ -30,7 +30,8 @@ pub view Note(desk: Desk, next_sheet: Href, on.act: Action) {
     <footer>
       <Buttons desk={desk} next_sheet={next_sheet} on.act={on.act(value)}/>
       if desk.has_hint() {
-        <button class="end" aria-label="Hint, for one mark" on.click={on.act(:hint)}>
+        // The second half of a double click may have been meant for the button that was here before.
+        <button class="end" aria-label="Hint, for one mark" on.click={if event.click_count <= 1 { on.act(:hint) }}>
           "Hint"<small>"−1"</small>
         </button>
       }
