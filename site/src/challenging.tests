@@ -23,7 +23,7 @@ test "another counterexample is accepted, even after the line was ticked" {
   tab.click("Challenge it")
   put(tab, "A2", 4)
   put(tab, "B3", 2)
-  tab.click("Show my counterexample")
+  tab.click("Make my case")
   expect board_in(tab, "supposed") == ".... 41.. .2.. ...."
   expect tab.count(css(".lines li")) == 5
   expect tab.count(css(".lines .tick")) == 4 and tab.count(css(".lines .cross")) == 1
@@ -34,11 +34,11 @@ test "challenging a sound line costs a mark each time, and shows what broke" {
   challenge_with(tab, "B2", 3)
   expect status(tab) == "That's no counterexample: row 2 would have a number twice."
   expect tab.attribute(css(".clue.broken"), "aria-label") == "row 2"
-  expect score(tab) == "9/10" and tab.is_disabled("Show my counterexample")
+  expect score(tab) == "9/10" and tab.is_disabled("Make my case")
   tab.click("Erase")
   put(tab, "B1", 1)
   expect tab.count(css(".broken")) == 0
-  tab.click("Show my counterexample")
+  tab.click("Make my case")
   expect status(tab).contains("can't then be filled") and score(tab) == "8/10"
 }
 
@@ -61,7 +61,7 @@ test "only the cited blanks take marks, and a withdrawn challenge leaves none be
   tab.click("Withdraw")
   tab.click("Challenge it")
   expect board_in(tab, "marked") == ".... .... .... ...."
-  expect tab.is_disabled("Show my counterexample")
+  expect tab.is_disabled("Make my case")
 }
 
 test "the pupil gloats over a failed challenge, and blushes at a good one" {
@@ -70,7 +70,7 @@ test "the pupil gloats over a failed challenge, and blushes at a good one" {
   challenge_with(tab, "B2", 3)
   expect tab.count(css(".chatter .mood-smug")) == 1
   put(tab, "B2", 1)
-  tab.click("Show my counterexample")
+  tab.click("Make my case")
   expect tab.count(css(".chatter .mood-sheepish")) == 1
   expect tab.has_text(css(".chatter"), "But I got the right answer")
 }

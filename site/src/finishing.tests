@@ -31,7 +31,7 @@ test "a right number is refused with a counterexample until its sign is cited" {
   expect highlights_just(tab, ["row 3", "D3 < C3"])
   expect board_in(tab, "penciled") == ".... .... ..4. ...."
   tab.click("Ink it in")
-  expect tab.texts(css(".own p")) == ["C3 = 4 From row 3 · D3 < C3"]
+  expect tab.texts(css(".own p")) == ["C3 = 4 From row 3, the C3–D3 sign"]
   expect heading(tab) == "Finish the grid: 6 to go"
 }
 

@@ -45,7 +45,7 @@ pub fn put(tab: BrowserTab, cell: Str, digit: Int) {
 pub fn challenge_with(tab: BrowserTab, cell: Str, digit: Int) {
   tab.click("Challenge it")
   put(tab, cell, digit)
-  tab.click("Show my counterexample")
+  tab.click("Make my case")
 }
 
 pub fn ink(tab: BrowserTab, cell: Str, digit: Int) {

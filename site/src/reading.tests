@@ -12,7 +12,7 @@ test "the page opens at the pupil's first line, with its clues highlighted" {
     "B1 = 3 Column B needs a 3. It can't go in B2, as row 2 has one. "
       + "It can't go in B3, as row 3 has one. That leaves only B1.",
   ]
-  expect tab.texts(css(".cites")) == ["Cites column B · row 2 · row 3"]
+  expect tab.texts(css(".cites")) == ["Cites column B, row 2, row 3"]
   expect highlights_just(tab, ["column B", "row 2", "row 3"])
 }
 

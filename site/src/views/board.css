@@ -45,7 +45,7 @@
 
 .square:enabled, .ink-supposed { border-style: dashed; }
 .square:enabled:hover { background: white; }
-.square[aria-current] { border-style: solid; background: white; box-shadow: 0 0 0 3px var(--print); }
+.square[aria-current] { outline: none; border-style: solid; background: white; box-shadow: 0 0 0 3px var(--print); }
 
 .disputed {
   position: absolute;

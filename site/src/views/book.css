@@ -19,7 +19,7 @@
 
 .ruled { border-radius: 0 10px 10px 0; box-shadow: inset 16px 0 16px -16px #0004; }
 
-.label { display: flex; gap: 1.5rem; margin: 0; }
+.label { display: flex; flex-wrap: wrap; gap: 0 1rem; margin: 0; }
 .label div { display: flex; gap: 0.5rem; align-items: baseline; }
 dt { color: var(--faded); font-size: 0.72rem; letter-spacing: 0.08em; text-transform: uppercase; }
 
@@ -58,6 +58,7 @@ dd {
   .squared { gap: 0.25rem; padding: 0.6rem 0.75rem; border-radius: 10px 10px 0 0; box-shadow: none; }
   .ruled { border-radius: 0 0 10px 10px; box-shadow: none; }
   .frame { flex: none; aspect-ratio: 1; }
+  .ruled:has(:global(.chips)) :global(.lines) { display: none; }
   .label { gap: 0.6rem; }
   .label div { gap: 0.2rem; }
   dd { padding: 0 0.25rem; font-size: 1.05rem; }

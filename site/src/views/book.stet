@@ -17,7 +17,7 @@ pub view Book(sheet: Sheet, desk: Desk, on.act: Action) {
         <div><dt>"Name"</dt><dd>{sheet.pupil.title}</dd></div>
         <div><dt>"Sheet"</dt><dd>"{sheet.number}"</dd></div>
         <div>
-          <dt>"Your marks"</dt>
+          <dt>"Score"</dt>
           <dd class="score" key={desk.marking.score()}>"{desk.marking.score()}/{full_marks}"</dd>
         </div>
       </dl>

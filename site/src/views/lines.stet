@@ -67,7 +67,16 @@ view PlayersLine(step: Step, is_current: Bool) {
 
 fn placement(step: Step) -> Text { "{step.cell.label()} = {step.digit}" }
 
-fn citation(step: Step) -> Text { step.cites.map(clue => clue.label()).join(" · ") }
+// A sign is named by where it stands, since spelling it out would give a misreading away.
+fn citation(step: Step) -> Text {
+  names = step.cites.map(clue => match clue {
+    :house(house) => house.label()
+    :sign(a, b) => "the {[a.label(), b.label()].sorted().join("–")} sign"
+    :dot(a, b) => "the {a.label()}–{b.label()} dot"
+  })
+
+  names.join(", ")
+}
 
 // A line that hasn't been reached is a scribble, so that it gives no answers away.
 view UnreadLine(line: Int) {

@@ -44,5 +44,8 @@ footer > :enabled:hover { filter: brightness(1.08); }
 @media (max-width: 820px) {
   .note { margin: 0.6rem; padding: 0.75rem; }
   h2 { font-size: 1.1rem; }
+  p { font-size: 0.85rem; }
+  footer { gap: 0.3rem; }
+  footer > * { padding-inline: 0.55rem; }
   .sticker { top: -2.4rem; width: 5rem; }
 }

@@ -30,8 +30,13 @@ pub view Note(desk: Desk, next_sheet: Href, on.act: Action) {
     <footer>
       <Buttons desk={desk} next_sheet={next_sheet} on.act={on.act(value)}/>
       if desk.has_hint() {
-        // The second half of a double click may have been meant for the button that was here before.
-        <button class="end" aria-label="Hint, for one mark" on.click={if event.click_count <= 1 { on.act(:hint) }}>
+        // The second half of a double click may have been meant for the button that was here
+        // before.
+        <button
+          class="end"
+          aria-label="Hint, for one mark"
+          on.click={if event.click_count <= 1 { on.act(:hint) }}
+        >
           "Hint"<small>"−1"</small>
         </button>
       }
@@ -55,7 +60,7 @@ view Buttons(desk: Desk, next_sheet: Href, on.act: Action) {
     }
     :challenging(attempt) => {
       <button class="red-pen" disabled={not attempt.is_ready()} on.click={on.act(:submit)}>
-        "Show my counterexample"
+        "Make my case"
       </button>
       <button on.click={on.act(:withdraw)}>"Withdraw"</button>
     }
