@@ -1,7 +1,7 @@
 // What a player sees and does, for the page tests to share.
 import test_tabs { BrowserTab, css }
 
-fn square_at(cell: Str) -> Text { ".square[aria-label^='{cell},']" }
+pub fn square_at(cell: Str) -> Text { ".square[aria-label^='{cell},']" }
 
 // The board as rows such as "..2. ...3", with only the numbers in one ink.
 pub fn board_in(tab: BrowserTab, ink: Str) -> Text {
