@@ -2,7 +2,7 @@
 import json { Json }
 import ./challenge { Verdict, judge }
 import ./correction { Correction, Ruling }
-import ./grid { Grid, Mark }
+import ./grid { Cell, Grid, Mark }
 import ./homework { Homework }
 import ./search { keeps }
 import ./step { Step, is_counterexample }
@@ -132,12 +132,33 @@ fn with_marks(grid: Grid, marks: [Mark]) -> Grid? {
     keeps(marked, grid) and every mark in marks { marked.at(mark.cell) == mark.digit }
   }
 
+  claim if result is some(marked) {
+    every cell: Cell {
+      marked.at(cell) == grid.at(cell) or marks.any(mark => mark.cell == cell)
+    }
+  }
+
+  claim if are_on_separate_blanks(grid, marks) { result is not none }
+
   var marked = grid
-  for mark in marks {
+  for i, mark in marks {
+    invariant every cell: Cell {
+      marked.at(cell) == grid.at(cell) or any j in 0..i { marks[j].cell == cell }
+    }
+
     if not grid.has(mark.cell) or not marked.is_blank(mark.cell) { return none }
     if mark.digit > grid.side { return none }
     marked = marked.with_digit(mark.cell, mark.digit)
   }
 
   marked
+}
+
+spec fn are_on_separate_blanks(grid: Grid, marks: [Mark]) -> Bool {
+  every i, mark in marks {
+    grid.has(mark.cell)
+      and grid.is_blank(mark.cell)
+      and mark.digit <= grid.side
+      and every j in 0..i { marks[j].cell != mark.cell }
+  }
 }
