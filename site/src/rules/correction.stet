@@ -14,7 +14,7 @@ pub type Correction { answer: Answer, pub readonly grid: Grid, pub readonly step
 pub type Ruling = written | refuted(Grid) | out_of_order
 
 pub fn Correction.new(answer: Answer) -> Correction {
-  Correction { answer, grid: answer.working.before(0), steps: [] }
+  Correction { answer: copy answer, grid: answer.working.before(0), steps: [] }
 }
 
 pub fn Correction.write(edit self, step: Step) -> Ruling {
@@ -47,6 +47,7 @@ pub fn Correction.suggestion(self) -> Step? {
 
   working = @answer.working
   for i in 0..working.lines.size {
+    // The player has every number that this line of the answer rests on.
     invariant keeps(@grid, working.before(i))
 
     if @grid.is_blank(working.step(i).cell) { return working.step(i) }

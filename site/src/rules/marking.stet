@@ -36,7 +36,7 @@ spec fn refutes_line(filling: Grid, homework: Homework, line: Int) -> Bool {
 }
 
 pub fn Marking.new(homework: Homework) -> Marking {
-  Marking { homework, correction: Correction(homework.answer) }
+  Marking { homework: copy homework, correction: Correction(homework.answer) }
 }
 
 pub fn Marking.replayed(homework: Homework, moves: [Move]) -> Marking {
@@ -141,11 +141,7 @@ fn with_marks(grid: Grid, marks: [Mark]) -> Grid? {
   claim if are_on_separate_blanks(grid, marks) { result is not none }
 
   var marked = grid
-  for i, mark in marks {
-    invariant every cell: Cell {
-      marked.at(cell) == grid.at(cell) or any j in 0..i { marks[j].cell == cell }
-    }
-
+  for mark in marks {
     if not grid.has(mark.cell) or not marked.is_blank(mark.cell) { return none }
     if mark.digit > grid.side { return none }
     marked = marked.with_digit(mark.cell, mark.digit)

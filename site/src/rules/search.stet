@@ -26,6 +26,7 @@ pub fn complete(grid: Grid, clues: [Clue]) -> Grid? {
   if clues.any(clue => clue.is_broken(grid)) { return none }
   cell = most_urgent_blank(grid, clues) else return grid
   for digit in 1..=grid.side {
+    // No completion has any of the digits that have been tried.
     invariant every filling: Grid {
       if is_completion(filling, grid, clues) { filling.at(cell) is some(found) and found >= digit }
     }

@@ -31,6 +31,7 @@ pub fn find_counterexample(grid: Grid, step: Step) -> Grid? {
   claim if result is some(filling) { is_counterexample(filling, grid, step) }
 
   for digit in 1..=grid.side {
+    // No counterexample has any of the digits that have been tried.
     invariant every filling: Grid {
       if is_counterexample(filling, grid, step) { (filling.at(step.cell) else 1) >= digit }
     }
