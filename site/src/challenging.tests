@@ -74,3 +74,24 @@ test "the pupil gloats over a failed challenge, and blushes at a good one" {
   expect tab.count(css(".chatter .mood-sheepish")) == 1
   expect tab.has_text(css(".chatter"), "But I got the right answer")
 }
+
+test "marks that break a sign are told which way it points" {
+  tab = open_tab("/")
+  tick(tab, 4)
+  challenge_with(tab, "A2", 1)
+  put(tab, "B2", 1)
+  tab.click("Make my case")
+  expect status(tab) == "That's no counterexample: B2 has to be less than A2."
+}
+
+test "each other kind of slip is named and explained once it's caught" {
+  (sheet, ticks, cell, digit, kind, explanation) = each(
+    (3, 4, "D2", 4, "a reversed implication", "a 2 would fit the clue, but so could a 4."),
+    (4, 2, "C1", 1, "an overlooked place", "Nothing cited keeps the 1 out of C1."),
+    (5, 5, "A3", 1, "an imagined number", "The 1 that's meant to block A3 isn't there."),
+  )
+  tab = open_tab("/?pupil=pip&sheet={sheet}")
+  tick(tab, ticks)
+  challenge_with(tab, cell, digit)
+  expect heading(tab) == "Caught: {kind}" and status(tab).contains(explanation)
+}

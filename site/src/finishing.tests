@@ -1,6 +1,7 @@
 import test_tabs { BrowserTab, css, open_tab }
 import ./player {
-  board_in, catch_the_slip, finish_the_grid, heading, highlights_just, ink, put, score, status,
+  board_in, catch_the_slip, challenge_with, finish_the_grid, heading, highlights_just, ink, put,
+  score, status,
 }
 
 with test_tabs
@@ -35,13 +36,16 @@ test "a right number is refused with a counterexample until its sign is cited" {
   expect heading(tab) == "Finish the grid: 6 to go"
 }
 
-test "a wrong number is never written, and shows in the report" {
-  tab = after_the_slip()
+test "a wrong number is never written, and the report counts each kind of mistake" {
+  tab = open_tab("/")
+  challenge_with(tab, "B1", 1)
+  tab.click("Withdraw")
+  catch_the_slip(tab)
   ink(tab, "A1", 2)
   ink(tab, "A1", 3)
   expect board_in(tab, "player") == ".... .... .... ...."
   finish_the_grid(tab)
-  expect tab.texts(css(".report dd")) == ["0", "2", "0"] and score(tab) == "8/10"
+  expect tab.texts(css(".report dd")) == ["1", "2", "0"] and score(tab) == "7/10"
 }
 
 test "a sixth clue can't be cited, and another cell starts afresh" {
