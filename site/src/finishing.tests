@@ -48,6 +48,18 @@ test "a wrong number is never written, and the report counts each kind of mistak
   expect tab.texts(css(".report dd")) == ["1", "2", "0"] and score(tab) == "7/10"
 }
 
+test "an unsound step costs nothing more when its clues are cited in another order" {
+  tab = after_the_slip()
+  ink(tab, "B2", 2)
+  expect score(tab) == "9/10"
+  for _ in 0..2 { tab.click("Cite row 2") }
+  tab.click("Ink it in")
+  expect status(tab).starts_with("That doesn't follow") and score(tab) == "9/10"
+  tab.click("Cite row 2")
+  tab.click("Ink it in")
+  expect score(tab) == "8/10"
+}
+
 test "a sixth clue can't be cited, and another cell starts afresh" {
   tab = after_the_slip()
   put(tab, "B2", 2)
@@ -69,6 +81,17 @@ test "a hint picks a cell and its clues, and is paid for only once" {
   finish_the_grid(tab)
   expect tab.texts(css(".report dd")) == ["0", "0", "1"]
   expect tab.texts(css(".sticker text")) == ["9"]
+}
+
+test "a hint's words come back with its clues, in whatever order they're cited" {
+  tab = after_the_slip()
+  for (cell, digit) in [("A1", 1), ("A2", 4), ("D4", 1)] { ink(tab, cell, digit) }
+  tab.click("Hint, for one mark")
+  expect highlights_just(tab, ["row 2", "column C"])
+  tab.click("Cite row 2")
+  expect tab.count(css(".hint")) == 0
+  tab.click("Cite row 2")
+  expect tab.texts(css(".hint")) == ["What's highlighted is enough to settle B2."]
 }
 
 test "a double click doesn't buy a hint by accident" {

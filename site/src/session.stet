@@ -27,11 +27,11 @@ task follow_address {
   @open_desk = resumed(wanted, @saved)
 }
 
-// Another tab may have the same sheet open.
+// Another tab may have the same sheet open. What's saved can have moves that no longer count, so
+// it's replayed before it's compared.
 fn catch_up() {
-  if @saved.entry(@open_sheet).moves != @open_desk.marking.moves {
-    @open_desk = resumed(@open_sheet, @saved)
-  }
+  marking = Marking.replayed(@open_desk.marking.homework, @saved.entry(@open_sheet).moves)
+  if marking.moves != @open_desk.marking.moves { @open_desk = Desk(marking) }
 }
 
 pub fn act(action: Action) {

@@ -82,6 +82,23 @@ test "two tabs on one sheet share its marking, and a tab on another sheet distur
   expect heading(second) == "Does line 5 of 11 follow?"
 }
 
+// The first release saved this, having charged twice for B2 = 2 from row 2 and column B.
+const charged_twice = `{"entries":[{"sheet":{"pupil":"pip","number":1},"moves":[`
+  + `"tick","tick","tick","tick",{"challenge":[4,[{"cell":{"row":1,"column":1},"digit":1}]]},`
+  + `{"write":{"cell":{"row":1,"column":1},"digit":2,`
+  + `"cites":[{"house":{"row":1}},{"house":{"column":1}}]}},`
+  + `{"write":{"cell":{"row":1,"column":1},"digit":2,`
+  + `"cites":[{"house":{"column":1}},{"house":{"row":1}}]}}]}]}`
+
+test "a saved game that paid twice for one step gets its mark back, and plays on undisturbed" {
+  tab = open_tab("/")
+  tab.store(:local, "mark-book", charged_twice)
+  tab.reload()
+  tab.click("Finish the grid")
+  tick(open_tab("/?pupil=pip&sheet=3"), 1)
+  expect heading(tab) == "Finish the grid: 7 to go" and score(tab) == "9/10"
+}
+
 test "the page plays on when what's saved is damaged, or nothing can be saved" {
   tab = open_tab("/")
   tab.store(:local, "mark-book", "not a mark book")

@@ -1,6 +1,7 @@
 // What the sticky note says.
 import ../rules/clue { Clue }
 import ../rules/homework { Homework }
+import ../rules/lists { have_same_items }
 import ../rules/slip { Slip }
 import ../rules/step { Step, max_cites }
 import ./attempt { Attempt }
@@ -41,7 +42,7 @@ pub fn hint(desk: Desk) -> Text? {
     :reading | :challenging(_) => slip_hint(marking.homework, marking.slip_hints)
     :drafting(draft) => {
       step = try marking.step_hints.last()
-      if (step.cell, step.cites) != (draft.cell, draft.cites) { return none }
+      if step.cell != draft.cell or not have_same_items(step.cites, draft.cites) { return none }
       "What's highlighted is enough to settle {step.cell.label()}."
     }
     else => none

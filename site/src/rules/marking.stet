@@ -4,6 +4,7 @@ import ./challenge { Verdict, judge }
 import ./correction { Correction, Ruling }
 import ./grid { Cell, Grid, Mark }
 import ./homework { Homework }
+import ./lists { have_same_items }
 import ./search { keeps }
 import ./step { Step, is_counterexample }
 
@@ -90,15 +91,18 @@ pub fn Marking.challenge(edit self, line: Int, marks: [Mark]) -> Verdict? {
   if not @can_challenge(line) { return none }
   marked = try with_marks(@homework.working.before(line), marks)
   verdict = judge(marked, @homework.working.step(line))
-  move = Move.challenge(line, marks.sorted_by(mark => (mark.cell.row, mark.cell.column)))
   match verdict {
     :upheld(filling) => @counterexample = filling
-    :breaks(_) | :dead_end if not @moves.has(move) => @failed_challenges += 1
+    :breaks(_) | :dead_end if not @has_challenged(line, marks) => @failed_challenges += 1
     else => return verdict
   }
 
-  @moves.push(move)
+  @moves.push(:challenge(line, marks))
   verdict
+}
+
+fn Marking.has_challenged(self, line: Int, marks: [Mark]) -> Bool {
+  @moves.any(move => move is :challenge(at, made) and at == line and have_same_items(made, marks))
 }
 
 pub fn Marking.write(edit self, step: Step) -> Ruling {
@@ -106,10 +110,19 @@ pub fn Marking.write(edit self, step: Step) -> Ruling {
 
   if not @is_caught() { return :out_of_order }
   ruling = @correction.write(step)
-  is_new_mistake = ruling is :refuted(_) and not @moves.has(:write(step))
+  is_new_mistake = ruling is :refuted(_) and not @has_tried(step)
   if is_new_mistake { @unsound_steps += 1 }
   if is_new_mistake or ruling == :written { @moves.push(:write(step)) }
   ruling
+}
+
+fn Marking.has_tried(self, step: Step) -> Bool {
+  @moves.any(move => {
+    :write(tried) = move else return false
+    tried.cell == step.cell
+      and tried.digit == step.digit
+      and have_same_items(tried.cites, step.cites)
+  })
 }
 
 // Asking again for a hint that's been given costs nothing.

@@ -1,0 +1,4 @@
+// The order in which a player cites clues or makes marks doesn't matter.
+pub fn have_same_items<T: Equal>(a: [T], b: [T]) -> Bool {
+  a.all(item => b.has(item)) and b.all(item => a.has(item))
+}
