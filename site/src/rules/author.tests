@@ -1,3 +1,6 @@
+import codec
+import json
+import sha256
 import ./argument { Reason }
 import ./fact { Fact }
 import ./notation { picture_of }
@@ -36,6 +39,24 @@ test "a pupil's first five sheets have every kind of slip, and both lucky and wr
   pile = List.filled_by(5, i => homework_for(Sheet { pupil, number: i + 1 }))
   expect Kind.all.all(kind => pile.any(homework => homework.slip.kind == kind))
   expect 0 < pile.count(homework => homework.is_lucky()) < 5
+}
+
+// The digest covers all that a saved move can depend on: the clues, the pupil's steps, and the
+// answer that the hints come from. The wording is free to change.
+fn fingerprint(sheet: Sheet) -> Text {
+  homework = homework_for(sheet)
+  steps = (homework.working.lines + homework.answer.working.lines).map(line => line.step)
+  digest = sha256.sha256(json.encode(homework.answer.clues) + json.encode(steps))
+  "{sheet.pupil.name} {sheet.number}: {picture_of(homework.printed())}, "
+    + "line {homework.slip_at + 1} {homework.slip.kind.name}, {codec.hex(digest[..6])}"
+}
+
+const published: Str = embed "published-sheets.txt"
+
+// If this fails, mend the generator and not the list, since people have links to these sheets.
+test "all 180 sheets are as they were published" {
+  i = each(0..180)
+  expect fingerprint(Sheet { pupil: Pupil.all[i / 60], number: i % 60 + 1 }) == published.lines()[i]
 }
 
 // Shared links and saved marking both count on a sheet staying as it is.
