@@ -1,10 +1,15 @@
 // The player's own finish to the grid, which is held to the same standard as the pupil's work.
+import ./clue { Clue }
 import ./grid { Grid }
 import ./homework { Answer }
 import ./search { keeps, solves }
 import ./step { Step, find_counterexample, follows, is_counterexample }
 
-pub type Correction { answer: Answer, pub readonly grid: Grid, pub readonly steps: List<Step> }
+pub type Correction {
+  pub readonly answer: Answer,
+  pub readonly grid: Grid,
+  pub readonly steps: List<Step>,
+}
   claim keeps(@grid, @answer.working.before(0))
   // No number is ever written that any solution disagrees with.
   claim every solution: Grid {
@@ -23,6 +28,7 @@ pub fn Correction.write(edit self, step: Step) -> Ruling {
     @grid.at(step.cell) == step.digit and keeps(@grid, old @grid)
   }
 
+  claim (result == :out_of_order) == not old @allows(step)
   claim if result != :written { identical(self, old self) }
   claim if result is :refuted(filling) { is_counterexample(filling, @grid, step) }
 
@@ -33,7 +39,19 @@ pub fn Correction.write(edit self, step: Step) -> Ruling {
   :written
 }
 
+// A step is judged if it's for a blank, and cites up to five of the puzzle's clues.
+pub spec fn is_in_order(step: Step, grid: Grid, clues: [Clue]) -> Bool {
+  step.cell.row < grid.side
+    and step.cell.column < grid.side
+    and grid.at(step.cell) is none
+    and step.digit <= grid.side
+    and step.cites.size <= 5
+    and every clue in step.cites { clues.has(clue) }
+}
+
 fn Correction.allows(self, step: Step) -> Bool {
+  claim result == is_in_order(step, @grid, @answer.clues)
+
   @grid.has(step.cell)
     and @grid.is_blank(step.cell)
     and step.digit <= @grid.side

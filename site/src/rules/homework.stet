@@ -2,7 +2,7 @@
 // make one is through the checks here.
 import ./clue { Clue }
 import ./grid { Grid }
-import ./search { complete, solves }
+import ./search { complete, is_completion, keeps, solves }
 import ./slip { Slip }
 import ./step { follows, is_counterexample }
 import ./working { Working }
@@ -59,4 +59,18 @@ pub fn Homework.solution(self) -> read Grid { @answer.working.end() }
 pub fn Homework.is_lucky(self) -> Bool {
   step = @working.step(@slip_at)
   @solution().at(step.cell) == step.digit
+}
+
+pub proof fn lines_before_the_slip_are_right(homework: Homework, solution: Grid, line: Int) {
+  require solves(solution, homework.printed(), homework.answer.clues)
+  require 0 <= line <= homework.slip_at
+  claim keeps(solution, homework.working.before(line))
+
+  if line > 0 {
+    lines_before_the_slip_are_right(homework, solution, line - 1)
+    (before, step) = (homework.working.before(line - 1), homework.working.step(line - 1))
+    prove is_completion(solution, before, step.cites)
+    prove not is_counterexample(solution, before, step)
+    prove solution.at(step.cell) == step.digit
+  }
 }

@@ -1,12 +1,13 @@
 // One person's marking of one homework: what they've ticked, caught and corrected, and their score.
 import json { Json }
 import ./challenge { Verdict, judge }
-import ./correction { Correction, Ruling }
+import ./correction { Correction, Ruling, is_in_order }
 import ./grid { Cell, Grid, Mark }
-import ./homework { Homework }
+import ./homework { Homework, lines_before_the_slip_are_right }
 import ./lists { have_same_items }
-import ./search { keeps }
-import ./step { Step, is_counterexample }
+import ./search { keeps, solves }
+import ./step { Step, follows, is_counterexample }
+import ./working { is_written_in }
 
 pub const full_marks = 10
 
@@ -31,16 +32,25 @@ pub type Marking {
   claim 0 <= @ticked <= @homework.working.lines.size
   // Only the planted slip can be caught, and only by a real counterexample.
   claim if @counterexample is some(filling) { refutes_line(filling, @homework, @homework.slip_at) }
+  // The correction is of this homework, and waits just before the slip until that's caught.
+  claim identical(@correction.answer, @homework.answer)
+  claim if @counterexample is none {
+    @correction.grid == @homework.working.before(@homework.slip_at) and @correction.steps.is_empty()
+  }
 
 spec fn refutes_line(filling: Grid, homework: Homework, line: Int) -> Bool {
   is_counterexample(filling, homework.working.before(line), homework.working.step(line))
 }
 
 pub fn Marking.new(homework: Homework) -> Marking {
+  claim identical(result.homework, homework) and not result.is_caught()
+
   Marking { homework: copy homework, correction: Correction(homework.answer) }
 }
 
 pub fn Marking.replayed(homework: Homework, moves: [Move]) -> Marking {
+  claim identical(result.homework, homework)
+
   var marking = Marking(homework)
   for move in moves {
     match move {
@@ -105,7 +115,26 @@ fn Marking.has_challenged(self, line: Int, marks: [Mark]) -> Bool {
   @moves.any(move => move is :challenge(at, made) and at == line and have_same_items(made, marks))
 }
 
+pub spec fn Marking.will_judge(self, step: Step) -> Bool {
+  @counterexample is not none and is_in_order(step, @correction.grid, @homework.answer.clues)
+}
+
+pub spec fn Marking.will_accept(self, step: Step) -> Bool {
+  @will_judge(step) and follows(@correction.grid, step)
+}
+
 pub fn Marking.write(edit self, step: Step) -> Ruling {
+  claim (result == :written) == old @will_accept(step)
+  claim (result == :out_of_order) == not old @will_judge(step)
+  claim if result is :refuted(filling) { is_counterexample(filling, @correction.grid, step) }
+  claim if result == :written {
+    is_written_in(old @correction.grid, step, @correction.grid)
+      and @correction.steps == old @correction.steps + [step]
+  } else {
+    identical(@correction, old @correction)
+  }
+
+  claim identical(@homework, old @homework) and @counterexample == old @counterexample
   claim if result == :written { @score() == old @score() }
 
   if not @is_caught() { return :out_of_order }
@@ -123,6 +152,29 @@ fn Marking.has_tried(self, step: Step) -> Bool {
       and tried.digit == step.digit
       and have_same_items(tried.cites, step.cites)
   })
+}
+
+pub proof fn nobody_gets_stuck(marking: Marking) {
+  require marking.is_caught() and not marking.is_finished()
+  claim marking.correction.suggestion() is some(step) and marking.will_accept(step)
+}
+
+pub proof fn no_wrong_number_is_written(marking: Marking, solution: Grid) {
+  require solves(solution, marking.homework.printed(), marking.homework.answer.clues)
+  claim keeps(solution, marking.correction.grid)
+
+  lines_before_the_slip_are_right(marking.homework, solution, marking.homework.slip_at)
+}
+
+pub proof fn finishing_solves_the_puzzle(marking: Marking) {
+  require marking.is_finished()
+  claim marking.is_caught()
+  claim solves(marking.correction.grid, marking.homework.printed(), marking.homework.answer.clues)
+
+  prove keeps(marking.homework.solution(), marking.correction.grid)
+  prove every cell: Cell {
+    marking.correction.grid.at(cell) == marking.homework.solution().at(cell)
+  }
 }
 
 // Asking again for a hint that's been given costs nothing.

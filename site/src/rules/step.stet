@@ -11,6 +11,9 @@ pub data Step { cell: Cell, digit: Digit, cites: List<Clue> }
 pub Step is Json
 
 pub fn Step.cites_fairly(self, clues: [Clue]) -> Bool {
+  // The limit is spelled out, so that it doesn't come from the code that it judges.
+  claim result == (@cites.size <= 5 and every clue in @cites { clues.has(clue) })
+
   @cites.size <= max_cites and @cites.all(clue => clues.has(clue))
 }
 

@@ -5,7 +5,7 @@ import ./grid { Cell, Grid }
 import ./search { keeps }
 import ./step { Step, find_counterexample }
 
-spec fn is_written_in(before: Grid, step: Step, after: Grid) -> Bool {
+pub spec fn is_written_in(before: Grid, step: Step, after: Grid) -> Bool {
   after.side == before.side
     and before.has(step.cell)
     and before.is_blank(step.cell)
@@ -17,6 +17,11 @@ pub type Working { pub readonly lines: List<Argument>, grids: List<Grid> }
   claim @grids.size == @lines.size + 1
   claim every i in 0..@lines.size { is_written_in(@grids[i], @lines[i].step, @grids[i + 1]) }
   claim every i in 0..@grids.size { keeps(@grids[@lines.size], @grids[i]) }
+  claim every grid in @grids { keeps(grid, @grids[0]) }
+  // Nothing is written off the edge of the grid.
+  claim every cell: Cell {
+    @grids[0].has(cell) or @grids[@lines.size].at(cell) == @grids[0].at(cell)
+  }
 
 pub fn Working.new(start: Grid) -> Working { Working { lines: [], grids: [start] } }
 
@@ -39,5 +44,7 @@ pub fn Working.is_sound_at(self, line: Int) -> Bool {
 }
 
 pub fn Working.cites_fairly(self, clues: [Clue]) -> Bool {
+  claim result == every i in 0..@lines.size { @step(i).cites_fairly(clues) }
+
   @lines.all(line => line.step.cites_fairly(clues))
 }
