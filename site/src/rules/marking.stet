@@ -1,10 +1,11 @@
 // One person's marking of one homework: what they've ticked, caught and corrected, and their score.
 import json { Json }
-import ./challenge { Verdict, judge }
+import ./challenge { Verdict }
 import ./correction { Correction, Ruling, is_in_order }
 import ./grid { Cell, Grid, Mark }
 import ./homework { Homework, lines_before_the_slip_are_right }
 import ./lists { have_same_items }
+import ./marks { allow_the_answer, are_on_separate_blanks, has_marks, judge_marks, refute }
 import ./search { keeps, solves }
 import ./step { Step, follows, is_counterexample }
 import ./working { is_written_in }
@@ -87,20 +88,39 @@ fn Marking.can_challenge(self, line: Int) -> Bool {
   not @is_caught() and 0 <= line <= @last_line_read()
 }
 
-spec fn Marking.is_refuted_by(self, line: Int, marks: [Mark]) -> Bool {
-  @can_challenge(line)
-    and with_marks(@homework.working.before(line), marks) is some(filling)
-    and refutes_line(filling, @homework, line)
+// Until the slip is caught, a challenge can be to any ticked line, or to the one after those.
+pub spec fn Marking.will_hear(self, line: Int, marks: [Mark]) -> Bool {
+  @counterexample is none
+    and 0 <= line <= @ticked
+    and line < @homework.working.lines.size
+    and are_on_separate_blanks(@homework.working.before(line), marks)
+}
+
+pub spec fn Marking.will_uphold(self, line: Int, marks: [Mark]) -> Bool {
+  @will_hear(line, marks)
+    and refute(@homework.working.before(line), marks, @homework.working.step(line))
 }
 
 // Returns none if there's nothing to judge, as when the line hasn't been reached.
 pub fn Marking.challenge(edit self, line: Int, marks: [Mark]) -> Verdict? {
-  claim if old @is_refuted_by(line, marks) { result is some(:upheld(_)) }
+  claim (result is not none) == old @will_hear(line, marks)
+  claim (result is some(:upheld(_))) == old @will_uphold(line, marks)
+  claim if result is some(verdict) {
+    (verdict is :inconclusive)
+      == allow_the_answer(@homework.working.before(line), marks, @homework.working.step(line))
+  }
+
+  claim if result is some(:upheld(filling)) {
+    line == @homework.slip_at and @counterexample == filling and has_marks(filling, marks)
+  } else {
+    @counterexample == old @counterexample
+  }
+
+  claim identical(@homework, old @homework) and identical(@correction, old @correction)
   claim if result is some(:upheld(_)) { @is_caught() and @score() == old @score() }
 
   if not @can_challenge(line) { return none }
-  marked = try with_marks(@homework.working.before(line), marks)
-  verdict = judge(marked, @homework.working.step(line))
+  verdict = try judge_marks(@homework.working.before(line), marks, @homework.working.step(line))
   match verdict {
     :upheld(filling) => @counterexample = filling
     :breaks(_) | :dead_end if not @has_challenged(line, marks) => @failed_challenges += 1
@@ -189,37 +209,4 @@ pub fn Marking.hint(edit self) {
   }
 
   @moves.push(:hint)
-}
-
-// Returns none if a mark is off the grid, too large, or on top of a number.
-fn with_marks(grid: Grid, marks: [Mark]) -> Grid? {
-  claim if result is some(marked) {
-    keeps(marked, grid) and every mark in marks { marked.at(mark.cell) == mark.digit }
-  }
-
-  claim if result is some(marked) {
-    every cell: Cell {
-      marked.at(cell) == grid.at(cell) or marks.any(mark => mark.cell == cell)
-    }
-  }
-
-  claim if are_on_separate_blanks(grid, marks) { result is not none }
-
-  var marked = grid
-  for mark in marks {
-    if not grid.has(mark.cell) or not marked.is_blank(mark.cell) { return none }
-    if mark.digit > grid.side { return none }
-    marked = marked.with_digit(mark.cell, mark.digit)
-  }
-
-  marked
-}
-
-spec fn are_on_separate_blanks(grid: Grid, marks: [Mark]) -> Bool {
-  every i, mark in marks {
-    grid.has(mark.cell)
-      and grid.is_blank(mark.cell)
-      and mark.digit <= grid.side
-      and every j in 0..i { marks[j].cell != mark.cell }
-  }
 }
