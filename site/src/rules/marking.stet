@@ -38,13 +38,25 @@ pub type Marking {
   claim if @counterexample is none {
     @correction.grid == @homework.working.before(@homework.slip_at) and @correction.steps.is_empty()
   }
+  // Nothing happens without a move to show for it, so saving the moves leaves nothing out.
+  claim @moves.size
+    == @ticked + @marks_lost() + @correction.steps.size + one_if(@counterexample is not none)
+  claim @failed_challenges >= 0 and @unsound_steps >= 0 and 0 <= @slip_hints <= 3
+
+spec fn one_if(condition: Bool) -> Int {
+  if condition { 1 } else { 0 }
+}
+
+pub spec fn Marking.marks_lost(self) -> Int {
+  @failed_challenges + @unsound_steps + @slip_hints + @step_hints.size
+}
 
 spec fn refutes_line(filling: Grid, homework: Homework, line: Int) -> Bool {
   is_counterexample(filling, homework.working.before(line), homework.working.step(line))
 }
 
 pub fn Marking.new(homework: Homework) -> Marking {
-  claim identical(result.homework, homework) and not result.is_caught()
+  claim identical(result.homework, homework) and result.moves.is_empty() and result.score() == 10
 
   Marking { homework: copy homework, correction: Correction(homework.answer) }
 }
@@ -74,11 +86,19 @@ pub fn Marking.last_line_read(self) -> Int { min(@ticked, @homework.working.line
 pub fn Marking.hints(self) -> Int { @slip_hints + @step_hints.size }
 
 pub fn Marking.score(self) -> Int {
+  claim result == max(0, 10 - @marks_lost())
+  claim 0 <= result <= 10
+
   max(0, full_marks - @failed_challenges - @unsound_steps - @hints())
 }
 
 // A tick is never checked, or ticking each line in turn would find the slip without any thought.
 pub fn Marking.tick(edit self) {
+  spec is_due = old @counterexample is none and old @ticked < old @homework.working.lines.size
+  claim @ticked == old @ticked + one_if(is_due)
+  claim @moves == old @moves + if is_due { [Move.tick] } else { [] }
+  claim identical(self, Marking { ..old self, ticked: @ticked, moves: @moves })
+
   if @is_caught() or @ticked == @homework.working.lines.size { return }
   @ticked += 1
   @moves.push(:tick)
@@ -116,7 +136,17 @@ pub fn Marking.challenge(edit self, line: Int, marks: [Mark]) -> Verdict? {
     @counterexample == old @counterexample
   }
 
-  claim identical(@homework, old @homework) and identical(@correction, old @correction)
+  spec is_charged = result is some(:breaks(_) | :dead_end) and not old @has_challenged(line, marks)
+  spec is_kept = is_charged or result is some(:upheld(_))
+  claim @failed_challenges == old @failed_challenges + one_if(is_charged)
+  claim @moves == old @moves + if is_kept { [Move.challenge(line, marks)] } else { [] }
+  claim identical(self, Marking {
+    ..old self,
+    counterexample: @counterexample,
+    failed_challenges: @failed_challenges,
+    moves: @moves,
+  })
+
   claim if result is some(:upheld(_)) { @is_caught() and @score() == old @score() }
 
   if not @can_challenge(line) { return none }
@@ -132,6 +162,10 @@ pub fn Marking.challenge(edit self, line: Int, marks: [Mark]) -> Verdict? {
 }
 
 fn Marking.has_challenged(self, line: Int, marks: [Mark]) -> Bool {
+  claim result == any move in @moves {
+    move is :challenge(at, made) and at == line and have_same_items(made, marks)
+  }
+
   @moves.any(move => move is :challenge(at, made) and at == line and have_same_items(made, marks))
 }
 
@@ -154,7 +188,17 @@ pub fn Marking.write(edit self, step: Step) -> Ruling {
     identical(@correction, old @correction)
   }
 
-  claim identical(@homework, old @homework) and @counterexample == old @counterexample
+  spec is_charged = result is :refuted(_) and not old @has_tried(step)
+  spec is_kept = is_charged or result == :written
+  claim @unsound_steps == old @unsound_steps + one_if(is_charged)
+  claim @moves == old @moves + if is_kept { [Move.write(step)] } else { [] }
+  claim identical(self, Marking {
+    ..old self,
+    correction: @correction,
+    unsound_steps: @unsound_steps,
+    moves: @moves,
+  })
+
   claim if result == :written { @score() == old @score() }
 
   if not @is_caught() { return :out_of_order }
@@ -166,6 +210,12 @@ pub fn Marking.write(edit self, step: Step) -> Ruling {
 }
 
 fn Marking.has_tried(self, step: Step) -> Bool {
+  claim result == any move in @moves {
+    move is :write(tried)
+      and Step { ..tried, cites: step.cites } == step
+      and have_same_items(tried.cites, step.cites)
+  }
+
   @moves.any(move => {
     :write(tried) = move else return false
     tried.cell == step.cell
@@ -199,6 +249,23 @@ pub proof fn finishing_solves_the_puzzle(marking: Marking) {
 
 // Asking again for a hint that's been given costs nothing.
 pub fn Marking.hint(edit self) {
+  claim @slip_hints == if @is_caught() { old @slip_hints } else { min(old @slip_hints + 1, 3) }
+  claim if @is_caught()
+      and @correction.suggestion() is some(step)
+      and not (old @step_hints).has(step) {
+    @step_hints == old @step_hints + [step]
+  } else {
+    @step_hints == old @step_hints
+  }
+
+  claim @moves == old @moves + if @marks_lost() > old @marks_lost() { [Move.hint] } else { [] }
+  claim identical(self, Marking {
+    ..old self,
+    slip_hints: @slip_hints,
+    step_hints: @step_hints,
+    moves: @moves,
+  })
+
   if @is_caught() {
     step = @correction.suggestion() else return
     if @step_hints.has(step) { return }

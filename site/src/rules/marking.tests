@@ -1,6 +1,9 @@
+import random { Rng }
 import ./author { homework_for }
 import ./grid { Digit }
 import ./notation { at, column, row }
+import ./puzzle { shuffled }
+import ./search { blanks_under }
 import ./sheet { Pupil, Sheet, sheets_per_pupil }
 
 // Line 5 says that B2 is 2, having misread B2 < A2. It could also be 1.
@@ -63,4 +66,79 @@ test "replaying the moves that were kept gives the same marking" (before: [Move]
   moves = start.moves + before + [Move.challenge(4, [mark("B2", 1)])] + after
   marking = Marking.replayed(start.homework, moves)
   expect Marking.replayed(start.homework, marking.moves) == marking
+}
+
+// Generated moves are nearly always refused, so these are ones that a player might make.
+fn likely_move(edit rng: Rng, marking: Marking) -> Move {
+  (homework, grid) = (marking.homework, marking.correction.grid)
+  if rng.below(5) == 0 { return :hint }
+  if not marking.is_caught() {
+    if rng.below(2) == 0 { return :tick }
+    if rng.below(3) == 0 { return :challenge(homework.slip_at, [homework.slip.missed]) }
+    line = rng.between(0, marking.last_line_read())
+    open = blanks_under(homework.working.before(line), homework.working.step(line).cites)
+    return :challenge(line, rng.sample(open, 2)
+      .map(cell => Mark { cell, digit: rng.between(1, grid.side) }))
+  }
+
+  if rng.below(3) == 0 and marking.correction.suggestion() is some(step) { return :write(step) }
+  cell = rng.choice(grid.blanks()) else panic("the game isn't over")
+  nearby = homework.answer.clues.filter(clue => clue.cells(grid.side).has(cell))
+  :write(Step {
+    cell,
+    digit: rng.between(1, grid.side),
+    cites: rng.sample(nearby, rng.between(1, 4)),
+  })
+}
+
+fn reordered(edit rng: Rng, move: Move) -> Move {
+  match move {
+    :challenge(line, marks) => :challenge(line, shuffled(edit rng, marks))
+    :write(step) => :write(Step { ..step, cites: shuffled(edit rng, step.cites) })
+    else => move
+  }
+}
+
+// Makes the move. If it's one that costs a mark, this says what for, as a player would put it.
+fn fault_in(edit marking: Marking, move: Move) -> Text? {
+  match move {
+    :tick => marking.tick()
+    :challenge(line, marks) => if marking.challenge(line, marks) is some(:breaks(_) | :dead_end) {
+      return "line {line}: {marks.map(made => "{made.cell.label()} = {made.digit}").sorted().join(", ")}"
+    }
+    :write(step) => if marking.write(step) is :refuted(_) {
+      cites = step.cites.map(clue => clue.label()).sorted()
+      return "{step.cell.label()} = {step.digit} from {cites.join(", ")}"
+    }
+    :hint => {
+      marking.hint()
+      if not marking.is_caught() { return "hint {marking.slip_hints}" }
+      return marking.correction.suggestion().map(step => "hint for {step.cell.label()}")
+    }
+  }
+
+  none
+}
+
+test "a whole game loses one mark for each different fault, and replays the same" (
+  sheet: Sheet,
+  seed: u32,
+) {
+  var marking = Marking(homework_for(sheet)), rng = random.new(seed)
+  var played: List<Move> = [:tick], faults = Set<Text>()
+  while not marking.is_finished() {
+    earlier = played[rng.below(played.size)]
+    move = if rng.below(3) == 0 {
+      reordered(edit rng, earlier)
+    } else {
+      likely_move(edit rng, marking)
+    }
+
+    if fault_in(edit marking, move) is some(fault) { faults.add(fault) }
+    played.push(move)
+    expect marking.failed_challenges + marking.unsound_steps + marking.hints() == faults.size
+    expect marking.score() == max(0, 10 - faults.size)
+  }
+
+  expect Marking.replayed(marking.homework, marking.moves) == marking
 }
