@@ -1,8 +1,10 @@
 // What the player is in the middle of. Unlike the marking, none of this is saved or scored.
 import ../rules/clue { Clue }
 import ../rules/grid { Cell, Digit, Grid, Side }
+import ../rules/homework { cited_blanks_are_on_the_grid }
 import ../rules/marking { Marking, most_slip_hints }
-import ../rules/search { blanks_under }
+import ../rules/marks { are_on_separate_blanks }
+import ../rules/search { blanks_under, is_blank_under }
 import ../rules/step { Step }
 import ./attempt { Attempt }
 import ./draft { Draft }
@@ -22,8 +24,39 @@ pub type Desk {
   // The pupil's line that's being looked at.
   pub readonly line: Int,
 }
+  claim 0 <= @line <= @marking.ticked and @line < @marking.homework.working.lines.size
+  // The stage keeps step with the marking.
+  claim (@stage is :reading | :challenging(_)) == (@marking.counterexample is none)
+  claim (@stage is :finished) == @marking.is_finished()
+  claim if @marking.is_caught() { @line == @marking.homework.slip_at }
+  claim if @stage is :caught(filling) { @marking.counterexample == filling }
+  // A challenge opens every blank that the line's clues touch, and no other cell.
+  claim if @stage is :challenging(attempt) {
+    suits(attempt, @marking.homework.working.before(@line), @marking.homework.working.step(@line))
+  }
+  claim if @stage is :drafting(draft) { is_drafted_on(draft, @marking.correction.grid) }
+
+spec fn suits(attempt: Attempt, grid: Grid, step: Step) -> Bool {
+  (every cell: Cell {
+    attempt.open.has(cell) == is_blank_under(cell, grid, step.cites)
+  })
+    and (every cell in attempt.open { grid.has(cell) })
+    and grid.has(attempt.cursor)
+    and grid.is_blank(attempt.cursor)
+    and are_on_separate_blanks(grid, attempt.marks)
+    and attempt.verdict is not some(:upheld(_))
+}
+
+spec fn is_drafted_on(draft: Draft, grid: Grid) -> Bool {
+  grid.has(draft.cell)
+    and grid.is_blank(draft.cell)
+    and (draft.digit else 1) <= grid.side
+    and draft.cites.size <= 5
+}
 
 pub fn Desk.new(marking: Marking) -> Desk {
+  claim identical(result.marking, marking)
+
   filling = marking.counterexample
     else return Desk { marking, stage: :reading, line: marking.last_line_read() }
   stage = if marking.correction.steps.is_empty() {
@@ -64,14 +97,30 @@ pub type Action =
 
 // An action that makes no sense at this stage does nothing.
 pub fn Desk.act(edit self, action: Action) {
+  claim identical(@marking.homework, old @marking.homework)
+
+  // Only handing something in or asking for a hint can cost a mark, and none comes back until a
+  // finished sheet is begun again.
+  spec lost_before = old @marking.marks_lost()
+  claim match action {
+    :start_over if old @stage is :finished => @marking.moves.is_empty()
+    :submit | :hint => lost_before <= @marking.marks_lost() <= lost_before + 1
+    else => @marking.marks_lost() == lost_before
+  }
+
+  // The page saves when the number of moves changes.
+  claim if @marking.moves.size == old @marking.moves.size { identical(@marking, old @marking) }
+
   if action is :enter(digit) and digit > @side() { return }
   if action == :hint { return @take_hint() }
   match copy @stage {
     :reading => @act_on_reading(action)
-    :challenging(attempt) => @stage = @after_challenging(attempt, action)
+    :challenging(attempt) => @stage = after_challenging(edit @marking, @line, attempt, action)
     :caught(_) => if action == :submit { @stage = :choosing }
-    :choosing => if action is :select(cell) and @is_open(cell) { @stage = :drafting(Draft(cell)) }
-    :drafting(draft) => @stage = @after_drafting(draft, action)
+    :choosing => if action is :select(cell) and is_open(@marking, cell) {
+      @stage = :drafting(Draft(cell))
+    }
+    :drafting(draft) => @stage = after_drafting(edit @marking, draft, action)
     :finished => if action == :start_over { self = Desk(Marking(@marking.homework)) }
   }
 }
@@ -94,6 +143,8 @@ fn Desk.take_hint(edit self) {
 }
 
 fn Desk.act_on_reading(edit self, action: Action) {
+  proved require @stage is :reading
+
   match action {
     :tick => {
       if @line == @marking.ticked { @marking.tick() }
@@ -103,6 +154,7 @@ fn Desk.act_on_reading(edit self, action: Action) {
     :turn_to(line) => @turn_to(line)
     :challenge => {
       open = blanks_under(@marking.homework.working.before(@line), @step().cites)
+      proof cited_blanks_are_on_the_grid(@marking.homework, @line)
       @stage = :challenging(Attempt { open, cursor: @step().cell })
     }
     else => {}
@@ -110,33 +162,40 @@ fn Desk.act_on_reading(edit self, action: Action) {
 }
 
 fn Desk.turn_to(edit self, line: Int) {
+  proved require @stage is :reading
+
   if 0 <= line <= @marking.last_line_read() { @line = line }
 }
 
-fn Desk.after_challenging(edit self, take attempt: Attempt, action: Action) -> Stage {
+fn after_challenging(
+  edit marking: Marking,
+  line: Int,
+  take attempt: Attempt,
+  action: Action,
+) -> Stage {
   match action {
     :withdraw => return :reading
     :select(cell) => attempt.select(cell)
     :enter(digit) => attempt.enter(digit)
     :erase => attempt.erase()
-    :submit if attempt.is_ready() => attempt.verdict = @marking.challenge(@line, attempt.marks)
+    :submit if attempt.is_ready() => attempt.verdict = marking.challenge(line, attempt.marks)
     else => {}
   }
 
   if attempt.verdict is some(:upheld(filling)) { :caught(filling) } else { :challenging(attempt) }
 }
 
-fn Desk.is_open(self, cell: Cell) -> Bool { @marking.correction.grid.blanks().has(cell) }
+fn is_open(marking: Marking, cell: Cell) -> Bool { marking.correction.grid.blanks().has(cell) }
 
-fn Desk.after_drafting(edit self, take draft: Draft, action: Action) -> Stage {
+fn after_drafting(edit marking: Marking, take draft: Draft, action: Action) -> Stage {
   match action {
     :withdraw => return :choosing
-    :select(cell) if cell != draft.cell and @is_open(cell) => draft = Draft(cell)
+    :select(cell) if cell != draft.cell and is_open(marking, cell) => draft = Draft(cell)
     :enter(digit) => draft.pencil(digit)
     :erase => draft.pencil(none)
     :cite(clue) => draft.toggle(clue)
     :submit if draft.ready_step() is some(step) => {
-      :refuted(filling) = @marking.write(step) else return between_steps(@marking)
+      :refuted(filling) = marking.write(step) else return between_steps(marking)
       draft.rebuttal = filling
     }
     else => {}

@@ -39,7 +39,18 @@ pub fn house_clues(side: Side) -> List<Clue> {
   rows + List.filled_by(side, i => Clue.house(:column(i)))
 }
 
+// Claims use this in place of `cells`, so that they don't share a mistake with the code.
+pub spec fn Clue.touches(self, cell: Cell, side: Side) -> Bool {
+  match self {
+    :house(:row(row)) => cell.row == row and cell.column < side
+    :house(:column(column)) => cell.column == column and cell.row < side
+    :sign(a, b) | :dot(a, b) => cell == a or cell == b
+  }
+}
+
 pub fn Clue.cells(self, side: Side) -> List<Cell> {
+  claim every cell: Cell { result.has(cell) == @touches(cell, side) }
+
   match self {
     :house(house) => house.cells(side)
     :sign(a, b) | :dot(a, b) => [a, b]
@@ -63,6 +74,18 @@ pub spec fn obeys(grid: Grid, clue: Clue) -> Bool {
     }
     :sign(a, b) => grid.at(a) is some(x) and grid.at(b) is some(y) and x < y
     :dot(a, b) => grid.at(a) is some(x) and grid.at(b) is some(y) and (x == y + 1 or y == x + 1)
+  }
+}
+
+pub proof fn obeying_fills_a_clue(grid: Grid, clue: Clue) {
+  require obeys(grid, clue)
+  claim every cell: Cell {
+    if clue.touches(cell, grid.side) { not grid.is_blank(cell) }
+  }
+
+  prove every cell: Cell {
+    House.row(cell.row).cell(cell.column) == cell
+      and House.column(cell.column).cell(cell.row) == cell
   }
 }
 

@@ -11,6 +11,7 @@ pub type Correction {
   pub readonly steps: List<Step>,
 }
   claim keeps(@grid, @answer.working.before(0))
+  claim if @steps.is_empty() { @grid == @answer.working.before(0) }
   // No number is ever written that any solution disagrees with.
   claim every solution: Grid {
     if solves(solution, @answer.working.before(0), @answer.clues) { keeps(solution, @grid) }

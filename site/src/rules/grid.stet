@@ -53,6 +53,10 @@ pub fn Grid.digits(self) -> List<Digit> { List.filled_by(@side, i => i + 1) }
 
 // The cells in reading order.
 pub fn Grid.cells(self) -> List<Cell> {
+  claim every cell: Cell {
+    result.has(cell) == (cell.row < @side and cell.column < @side)
+  }
+
   List.filled_by(@side * @side, i => Cell { row: i / @side, column: i % @side })
 }
 

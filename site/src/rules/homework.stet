@@ -1,8 +1,8 @@
 // A piece of homework that keeps the game's promises. Anything may propose one, but the only way to
 // make one is through the checks here.
-import ./clue { Clue }
-import ./grid { Grid }
-import ./search { complete, is_completion, keeps, solves }
+import ./clue { Clue, obeying_fills_a_clue }
+import ./grid { Cell, Grid }
+import ./search { complete, is_blank_under, is_completion, keeps, solves }
 import ./slip { Slip }
 import ./step { follows, is_counterexample }
 import ./working { Working }
@@ -72,5 +72,36 @@ pub proof fn lines_before_the_slip_are_right(homework: Homework, solution: Grid,
     prove is_completion(solution, before, step.cites)
     prove not is_counterexample(solution, before, step)
     prove solution.at(step.cell) == step.digit
+  }
+}
+
+pub proof fn cited_blanks_are_on_the_grid(homework: Homework, line: Int) {
+  require 0 <= line < homework.working.lines.size
+
+  spec grid = homework.working.before(line)
+  spec cites = homework.working.step(line).cites
+  claim every cell: Cell {
+    if is_blank_under(cell, grid, cites) { grid.has(cell) }
+  }
+
+  prove every clue in cites {
+    every cell: Cell {
+      if clue.touches(cell, grid.side) { not homework.solution().is_blank(cell) }
+    }
+  } by {
+    obeying_fills_a_clue(homework.solution(), clue)
+  }
+
+  prove every cell: Cell {
+    if is_blank_under(cell, grid, cites) { not homework.solution().is_blank(cell) }
+  }
+
+  prove every cell: Cell {
+    grid.has(cell)
+      or homework.solution().at(cell) == homework.working.before(homework.slip_at).at(cell)
+  }
+
+  prove every cell: Cell {
+    grid.has(cell) or homework.solution().at(cell) == grid.at(cell)
   }
 }

@@ -37,6 +37,8 @@ pub type Marking {
   claim identical(@correction.answer, @homework.answer)
   claim if @counterexample is none {
     @correction.grid == @homework.working.before(@homework.slip_at) and @correction.steps.is_empty()
+  } else {
+    @homework.slip_at <= @ticked
   }
   // Nothing happens without a move to show for it, so saving the moves leaves nothing out.
   claim @moves.size

@@ -53,8 +53,14 @@ pub fn suppose(grid: Grid, clues: [Clue], cell: Cell, digit: Digit) -> Grid? {
   complete(grid.with_digit(cell, digit), clues)
 }
 
+pub spec fn is_blank_under(cell: Cell, grid: Grid, clues: [Clue]) -> Bool {
+  grid.at(cell) is none and any clue in clues { clue.touches(cell, grid.side) }
+}
+
 // The blanks that the clues touch, once for each clue that does.
 pub fn blanks_under(grid: Grid, clues: [Clue]) -> List<Cell> {
+  claim every cell: Cell { result.has(cell) == is_blank_under(cell, grid, clues) }
+
   clues.flat_map(clue => clue.cells(grid.side)).filter(cell => grid.is_blank(cell))
 }
 
