@@ -5,7 +5,7 @@ import ../rules/homework { cited_blanks_are_on_the_grid }
 import ../rules/marking { Marking, most_slip_hints }
 import ../rules/marks { are_on_separate_blanks }
 import ../rules/search { blanks_under, is_blank_under }
-import ../rules/step { Step }
+import ../rules/step { Step, is_counterexample }
 import ./attempt { Attempt }
 import ./draft { Draft }
 
@@ -52,6 +52,10 @@ spec fn is_drafted_on(draft: Draft, grid: Grid) -> Bool {
     and grid.is_blank(draft.cell)
     and (draft.digit else 1) <= grid.side
     and draft.cites.size <= 5
+    and if draft.rebuttal is some(filling) {
+      draft.digit is some(digit)
+        and is_counterexample(filling, grid, Step { cell: draft.cell, digit, cites: draft.cites })
+    }
 }
 
 pub fn Desk.new(marking: Marking) -> Desk {

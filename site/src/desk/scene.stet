@@ -1,10 +1,11 @@
 // What the board shows at each stage.
 import ../rules/clue { Clue }
 import ../rules/grid { Cell, Digit, Grid }
+import ../rules/search { is_blank_under }
+import ../rules/step { Step }
 import ./attempt { Attempt }
 import ./desk { Desk }
 import ./draft { Draft }
-import ../rules/step { Step }
 
 pub table Ink | description: Str {
   printed     | "printed"
@@ -30,7 +31,46 @@ pub data Scene {
   citable: List<Clue> = [],
 }
 
+spec fn number_shown(desk: Desk, cell: Cell) -> Digit? {
+  (working, corrected) = (desk.marking.homework.working, desk.marking.correction.grid)
+  match desk.stage {
+    :reading => working.before(desk.line + 1).at(cell)
+    :challenging(attempt) if attempt.mark_at(cell) is some(digit) => digit
+    :challenging(_) => working.before(desk.line).at(cell)
+    :caught(filling) => filling.at(cell)
+    :drafting(draft) if draft.rebuttal is some(filling) => filling.at(cell)
+    :drafting(draft) if cell == draft.cell => draft.digit
+    :choosing | :drafting(_) | :finished => corrected.at(cell)
+  }
+}
+
+spec fn can_be_picked(desk: Desk, cell: Cell) -> Bool {
+  (working, corrected) = (desk.marking.homework.working, desk.marking.correction.grid)
+  match desk.stage {
+    :challenging(_) =>
+      is_blank_under(cell, working.before(desk.line), working.step(desk.line).cites)
+    :choosing | :drafting(_) => corrected.has(cell) and corrected.is_blank(cell)
+    :reading | :caught(_) | :finished => false
+  }
+}
+
 pub fn scene_of(desk: Desk) -> Scene {
+  claim result.squares.map(square => square.cell) == desk.marking.homework.printed().cells()
+  claim every square in result.squares { square.digit == number_shown(desk, square.cell) }
+  claim every cell: Cell { result.open.has(cell) == can_be_picked(desk, cell) }
+  claim match desk.stage {
+    :drafting(draft) => result.cited == draft.cites
+    :choosing | :finished => result.cited.is_empty()
+    else => result.cited == desk.marking.homework.working.step(desk.line).cites
+  }
+
+  // Any of the puzzle's clues can be cited while there's room, and dropped again.
+  claim if desk.stage is :drafting(draft) {
+    every clue in desk.marking.homework.answer.clues {
+      result.citable.has(clue) == (draft.cites.size < 5 or draft.cites.has(clue))
+    }
+  }
+
   (working, step) = (desk.marking.homework.working, desk.step())
   corrected = desk.marking.correction.grid
   match desk.stage {
