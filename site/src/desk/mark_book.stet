@@ -12,10 +12,24 @@ pub data MarkBook { entries: List<Entry> = [] }
 pub MarkBook is Json
 
 pub fn MarkBook.entry(self, sheet: Sheet) -> Entry {
+  claim result.sheet == sheet
+  claim if @entries.any(entry => entry.sheet == sheet) {
+    @entries.has(result)
+  } else {
+    result.moves.is_empty() and result.score is none
+  }
+
   @entries.first_where(entry => entry.sheet == sheet) else Entry { sheet, moves: [], score: none }
 }
 
 pub fn MarkBook.record(edit self, sheet: Sheet, marking: Marking) {
+  claim @entry(sheet).moves == marking.moves and @latest_sheet() == sheet
+  claim @entry(sheet).score
+    == if marking.is_finished() { some(marking.score()) } else { old @entry(sheet).score }
+
+  // No other sheet's marking is lost, and this one isn't counted twice.
+  claim @entries == (old @entries).filter(entry => entry.sheet != sheet) + [@entry(sheet)]
+
   score = if marking.is_finished() { some(marking.score()) } else { @entry(sheet).score }
   @entries.retain(entry => entry.sheet != sheet)
   @entries.push(Entry { sheet, moves: marking.moves, score })
