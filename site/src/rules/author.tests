@@ -3,6 +3,7 @@ import json
 import sha256
 import ./argument { Reason }
 import ./fact { Fact }
+import ./grid { Cell, Digit }
 import ./notation { picture_of }
 import ./sheet { sheets_per_pupil }
 
@@ -21,6 +22,32 @@ fn says_only_true_things(grid: Grid, argument: Argument) -> Bool {
   })
 }
 
+// True remarks could still fall short of the conclusion, and the line would read as a second slip.
+fn leaves_no_gap(grid: Grid, argument: Argument) -> Bool {
+  (cell, digit) = (argument.step.cell, argument.step.digit)
+  match argument.reason {
+    :only_number(facts) => survivors(grid, facts, cell) == [digit]
+    :only_place(house, facts) => grid.blanks()
+        .filter(place => house.has(place) and survivors(grid, facts, place).has(digit))
+      == [cell]
+    :pair(house, partner, order, neighbor) => grid.cells()
+        .filter(place => house.has(place))
+        .all(place => {
+          held = grid.at(place) else return place == cell or place == neighbor
+          held != digit and held != partner
+        })
+      and (order == :less) == (digit < partner)
+    :implication(facts, rival, decider, direction) => direction == :forward
+      and survivors(grid, facts, cell) == [digit, rival].sorted()
+      and survivors(grid, facts + [decider], cell) == [digit]
+  }
+}
+
+fn survivors(grid: Grid, facts: [Fact], cell: Cell) -> List<Digit> {
+  grid.digits()
+    .filter(digit => not facts.any(fact => fact.cell == cell and fact.rules_out.has(digit)))
+}
+
 test "every sheet gets written, and nothing but its slip is amiss" {
   pupil = each(Pupil.pip, Pupil.marnie, Pupil.otto)
   homework = homework_for(Sheet { pupil, number: each(1..=sheets_per_pupil) })
@@ -29,8 +56,31 @@ test "every sheet gets written, and nothing but its slip is amiss" {
   expect working.lines[homework.slip_at] == homework.slip.argument
   expect not homework.answer.clues.any(clue => clue.is_broken(working.end()))
   expect (working.end() == homework.solution()) == homework.is_lucky()
+  expect working.end().is_full() == homework.is_lucky()
   for i, line in working.lines {
+    expect line.step.cites.any(clue => clue.cells(pupil.side).has(line.step.cell))
+    expect facts_of(line.reason).all(fact => fact.cites.all(clue => line.step.cites.has(clue)))
+    expect i == homework.slip_at or leaves_no_gap(working.before(i), line)
     expect i == homework.slip_at or says_only_true_things(working.before(i), line)
+  }
+}
+
+// The proofs take the puzzle's clues as they come, and the board has room for just one sign or dot
+// between two neighbors.
+test "every puzzle has all of its rows and columns, and signs and dots that can be drawn" {
+  (pupil, side) = each((Pupil.pip, 4), (Pupil.marnie, 5), (Pupil.otto, 6))
+  homework = homework_for(Sheet { pupil, number: each(1..=sheets_per_pupil) })
+  clues = homework.answer.clues
+  expect homework.printed().side == side
+  for i in 0..side {
+    expect clues.has(:house(:row(i))) and clues.has(:house(:column(i)))
+  }
+
+  var gaps = Set<(Int, Int)>()
+  for clue in clues {
+    :sign(a, b) | :dot(a, b) = clue else continue
+    expect (a.row - b.row).abs() + (a.column - b.column).abs() == 1
+    expect gaps.add((a.row + b.row, a.column + b.column))
   }
 }
 

@@ -21,6 +21,7 @@ pub fn judge(marked: Grid, step: Step) -> Verdict {
     every filling: Grid { not is_counterexample(filling, marked, step) }
   }
 
+  claim if result is :breaks(clue) { step.cites.has(clue) and clue.is_broken(marked) }
   claim if result is :inconclusive { leaves_answer_possible(marked, step) }
 
   if step.cites.first_where(clue => clue.is_broken(marked)) is some(clue) { return :breaks(clue) }
