@@ -177,6 +177,12 @@ fn after_challenging(
   take attempt: Attempt,
   action: Action,
 ) -> Stage {
+  spec working = (old marking).homework.working
+  proved require 0 <= line < working.lines.size
+    and suits(attempt, working.before(line), working.step(line))
+  proved require if action is :enter(digit) { digit <= working.before(line).side }
+  claim if result is :challenging(next) { suits(next, working.before(line), working.step(line)) }
+
   match action {
     :withdraw => return :reading
     :select(cell) => attempt.select(cell)

@@ -65,9 +65,6 @@ pub fn can_ink_sound_step(take desk: Desk, step: Step) -> Bool {
   desk.act(:enter(step.digit))
   prove desk.stage is :drafting(draft) and draft.ready_step() == step
   prove desk.marking.will_accept(step)
-  prove desk.stage is :drafting(draft)
-    and draft.ready_step() is some(ready)
-    and desk.marking.will_accept(ready)
   desk.act(:submit)
   desk.marking.correction.grid.at(step.cell) == step.digit
 }

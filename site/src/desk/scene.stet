@@ -1,7 +1,7 @@
 // What the board shows at each stage.
 import ../rules/clue { Clue }
 import ../rules/grid { Cell, Digit, Grid }
-import ../rules/search { is_blank_under }
+import ../rules/search { is_blank_under, keeps }
 import ../rules/step { Step }
 import ./attempt { Attempt }
 import ./desk { Desk }
@@ -73,6 +73,11 @@ pub fn scene_of(desk: Desk) -> Scene {
 
   (working, step) = (desk.marking.homework.working, desk.step())
   corrected = desk.marking.correction.grid
+
+  // Each layer keeps the numbers of those beneath it, so the top one says what shows.
+  prove keeps(working.before(desk.line), working.before(0))
+  prove keeps(working.before(desk.line + 1), working.before(desk.line))
+  prove if desk.marking.is_caught() { keeps(corrected, working.before(desk.line)) }
   match desk.stage {
     :reading => about(step, layered(desk, [(working.before(desk.line + 1), :pupil)]))
     :challenging(attempt) => of_attempt(desk, attempt)

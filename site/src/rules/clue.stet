@@ -82,11 +82,6 @@ pub proof fn obeying_fills_a_clue(grid: Grid, clue: Clue) {
   claim every cell: Cell {
     if clue.touches(cell, grid.side) { not grid.is_blank(cell) }
   }
-
-  prove every cell: Cell {
-    House.row(cell.row).cell(cell.column) == cell
-      and House.column(cell.column).cell(cell.row) == cell
-  }
 }
 
 // Whether the numbers that are already written go against the clue. Blanks never do.

@@ -69,9 +69,9 @@ pub proof fn lines_before_the_slip_are_right(homework: Homework, solution: Grid,
   if line > 0 {
     lines_before_the_slip_are_right(homework, solution, line - 1)
     (before, step) = (homework.working.before(line - 1), homework.working.step(line - 1))
+
+    // So a solution with another number in this cell would be a counterexample.
     prove is_completion(solution, before, step.cites)
-    prove not is_counterexample(solution, before, step)
-    prove solution.at(step.cell) == step.digit
   }
 }
 
@@ -84,6 +84,7 @@ pub proof fn cited_blanks_are_on_the_grid(homework: Homework, line: Int) {
     if is_blank_under(cell, grid, cites) { grid.has(cell) }
   }
 
+  // The solution fills every cited cell, and off the grid it has only what was printed.
   prove every clue in cites {
     every cell: Cell {
       if clue.touches(cell, grid.side) { not homework.solution().is_blank(cell) }

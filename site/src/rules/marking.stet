@@ -243,6 +243,7 @@ pub proof fn finishing_solves_the_puzzle(marking: Marking) {
   claim marking.is_caught()
   claim solves(marking.correction.grid, marking.homework.printed(), marking.homework.answer.clues)
 
+  // A full grid that the homework's solution agrees with is that solution.
   prove keeps(marking.homework.solution(), marking.correction.grid)
   prove every cell: Cell {
     marking.correction.grid.at(cell) == marking.homework.solution().at(cell)
