@@ -50,3 +50,9 @@ test "three hints close in on the slip, for a mark each" {
 
   expect score(tab) == "7/10" and not tab.is_visible("Hint, for one mark")
 }
+
+test "the last hint names the cell that was missed, even if the line is about another" {
+  tab = open_tab("/?pupil=pip&sheet=4")
+  for _ in 0..3 { tab.click("Hint, for one mark") }
+  expect tab.texts(css(".hint")) == ["Challenge line 3, and mark a 1 in C1."]
+}
