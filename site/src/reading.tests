@@ -1,5 +1,5 @@
 import test_tabs { css, open_tab }
-import ./player { board_in, heading, highlights_just, score, status, tick }
+import ./player { board_in, challenge_with, heading, highlights_just, score, status, tick }
 
 with test_tabs
 
@@ -28,6 +28,19 @@ test "ticking moves on, and turning back rewinds the grid but keeps the ticks" {
   tick(tab, 1)
   expect heading(tab) == "Does line 3 of 11 follow?"
   expect tab.count(css(".lines .tick")) == 3
+}
+
+test "the slip is drawn like any other line until it's caught" {
+  tab = open_tab("/")
+  for ticks in 1..=11 {
+    tick(tab, 1)
+    expect tab.count(css(".lines .tick")) == ticks and score(tab) == "10/10"
+    expect tab.count(css(".faulty")) == 0 and tab.count(css(".cross")) == 0
+  }
+
+  tab.click("B2 = 2")
+  challenge_with(tab, "B2", 1)
+  expect tab.count(css(".faulty .cross")) == 1
 }
 
 test "someone who ticks every line is sent back" {

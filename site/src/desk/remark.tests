@@ -1,0 +1,26 @@
+import ../rules/author { homework_for }
+import ../rules/marking { Marking }
+import ../rules/sheet { Pupil, Sheet, sheets_per_pupil }
+import ./advice { guidance, hint }
+
+// What the pupil and the note say at each line but the last, and how the pupil takes a challenge.
+fn commentary(sheet: Sheet) -> List<(Remark, Text, Text?, Remark)> {
+  var desk = Desk(Marking(homework_for(sheet)))
+  List.filled_by(desk.marking.homework.working.lines.size - 1, _ => {
+    var challenged = copy desk
+    challenged.act(:challenge)
+    said = (remark_on(desk), guidance(desk), hint(desk), remark_on(challenged))
+    desk.act(:tick)
+    said
+  })
+}
+
+test "what's said around a line is the same on every sheet, so it can't give the slip away" {
+  sheet = Sheet {
+    pupil: each(Pupil.pip, Pupil.marnie, Pupil.otto),
+    number: each(1..=sheets_per_pupil),
+  }
+
+  (here, next) = (commentary(sheet), commentary(sheet.next()))
+  expect here.starts_with(next) or next.starts_with(here)
+}
