@@ -17,6 +17,32 @@ test "a sheet can be marked from the keyboard" {
   expect board_in(tab, "player") == "1... .... .... ...1" and score(tab) == "10/10"
 }
 
+test "each arrow goes through the blanks in its own direction, and wraps around" {
+  (key, route) = each(
+    ("right", "A1 A2 B2 C2 B3 C3 D4 A1"),
+    ("left", "D4 C3 B3 C2 B2 A2 A1 D4"),
+    ("down", "A1 A2 B2 B3 C2 C3 D4 A1"),
+    ("up", "D4 C3 C2 B3 B2 A2 A1 D4"),
+  )
+  tab = open_tab("/")
+  catch_the_slip(tab)
+  for cell in route.split(' ') {
+    tab.press(key)
+    expect tab.is_focused("{cell}, blank")
+  }
+}
+
+test "a penciled number can be erased, and its step withdrawn, for nothing" {
+  tab = open_tab("/")
+  catch_the_slip(tab)
+  press_each(tab, "right 2")
+  expect board_in(tab, "penciled") == "2... .... .... ...."
+  tab.press("backspace")
+  expect board_in(tab, "penciled") == ".... .... .... ...." and tab.is_disabled("Ink it in")
+  press_each(tab, "3 escape")
+  expect heading(tab) == "Finish the grid: 7 to go" and score(tab) == "10/10"
+}
+
 test "Enter on another button presses it, and doesn't hand the marks in" {
   tab = open_tab("/")
   tab.click("Challenge it")
