@@ -61,3 +61,22 @@ test "a number on the grid is drawn like the key that writes it" {
     expect tab.attribute(css("{square_at(cell)} .numeral path"), "d") == key
   }
 }
+
+test "no two numbers are drawn alike" {
+  tab = open_tab("/?pupil=otto&sheet=1")
+  tab.click("Challenge it")
+  shapes = List.filled_by(6, i => tab.attribute(css("[aria-label='Number {i + 1}'] path"), "d"))
+  expect shapes.all(shape => shapes.count(other => other == shape) == 1)
+}
+
+test "each heading names the row or column that it stands beside" {
+  set_time_limit(120s)
+  tab = open_tab("/?pupil=otto&sheet=1")
+  for i, letter in ["A", "B", "C", "D", "E", "F"] {
+    (row, column) = (".clue[aria-label='row {i + 1}']", ".clue[aria-label='column {letter}']")
+    expect tab.texts(css("{row} text")) == ["{i + 1}"]
+      and tab.texts(css("{column} text")) == [letter]
+    (x, y) = center(tab, square_at("{letter}{i + 1}"))
+    expect (center(tab, row).1 - y).abs() < 1.0 and (center(tab, column).0 - x).abs() < 1.0
+  }
+}

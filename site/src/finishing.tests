@@ -19,6 +19,7 @@ test "the player takes over from just before the slip, and finishes" {
   finish_the_grid(tab)
   expect board_in(tab, "player") == "1... 421. .14. ...1"
   expect heading(tab) == "Marked and corrected" and score(tab) == "10/10"
+  expect tab.count(css(".sticker.gold")) == 1
 }
 
 test "a right number is refused with a counterexample until its sign is cited" {
@@ -80,7 +81,7 @@ test "a hint picks a cell and its clues, and is paid for only once" {
   expect highlights_just(tab, ["row 1"])
   finish_the_grid(tab)
   expect tab.texts(css(".report dd")) == ["0", "0", "1"]
-  expect tab.texts(css(".sticker text")) == ["9"]
+  expect tab.texts(css(".sticker text")) == ["9"] and tab.count(css(".sticker.gold")) == 0
 }
 
 test "a hint's words come back with its clues, in whatever order they're cited" {
