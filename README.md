@@ -24,29 +24,40 @@ The brief leaves these open, and this is how they're settled:
 - You needn't mark a whole counterexample. If your marks rule the pupil's answer out and can be completed, the page fills in the rest.
 - The lines after the slip follow too, taking its number as given. If that number is wrong, the pupil ends up stuck.
 - A step can cite at most five clues, or citing everything would justify any right answer.
-- You start with 10 marks. A failed challenge, an unsound step or a hint costs one, and repeating the same one costs nothing more. Ticks are never judged, and marks that leave the answer possible cost nothing.
+- You start with 10 marks. A failed challenge, an unsound step or a hint costs one, down to 0. Repeating the same one costs nothing more, in whatever order its marks are made or its clues cited. Ticks are never judged, and marks that leave the answer possible cost nothing.
 
 ## What's proved
 
-- Every line of a homework but the slip follows from the clues that it cites, and those are the puzzle's own. The slip has a counterexample. This is checked on every homework as it's made, by a search that's proved to miss no counterexample and to invent none.
-- Any counterexample is accepted, and so is any part of one that rules the answer out. It costs no mark. A line that follows can't be caught.
-- In finishing, a step on a blank that cites up to five of the puzzle's clues is written exactly when it follows, and is otherwise refused with a real counterexample. No number is written that a solution disagrees with.
-- You can't get stuck. Until the grid is full there's a step that would be accepted, in whatever order you've worked.
+- **The homework.** Every line but the slip follows from the clues that it cites, and those are the puzzle's own. The slip has a counterexample. This is checked at run time, on every homework as it's made, by a search that's proved to miss no counterexample and to invent none.
+- **Challenging.** Until the slip is caught, marks on the blanks of a line that you've reached are upheld exactly when they're a counterexample, or a part of one that rules the answer out. A line that follows can't be caught.
+- **Finishing.** Once the slip is caught, a step on a blank that cites up to five of the puzzle's clues is written exactly when it follows, and is otherwise refused with a real counterexample. No number of yours disagrees with a solution of the printed puzzle, and a finished grid solves it.
+- **You can really make those moves.** The desk's actions can reach any line, mark any counterexample on the blanks that its clues touch, and ink any step that would be written.
+- **You can't get stuck.** Until the grid is full, a hint sets up a step that needs only the right number, in whatever order you've worked.
+- **The score** is as the rules above give it. No action costs more than one mark, only handing something in or taking a hint costs any, and none comes back unless you begin a finished sheet again.
+- **The board is given** the right number for each cell, the cited clues to highlight, and just the blanks that you may pick. While there's room, it's given every clue to cite.
+- **The mark book** keeps a sheet's moves and its last finished score, and recording one sheet leaves the others alone.
 
-The proofs are about calls that return, and rest on the short definitions of a grid, a row and a column, and on `obeys`, `keeps` and `is_counterexample`. The search is also tested against a brute-force model with its own version of the puzzle's rules.
+Where the proofs stop:
+
+- They begin at `Desk.act`, and end at `scene_of` and `MarkBook.record`. None covers a view, session.stet or the browser's storage.
+- They're about calls that return, so they don't rule out a panic or a slow search.
+- They rest on the short definitions of a grid, a row and a column, and on the `spec fn`s, above all `obeys`, `keeps` and `is_counterexample`. So the search is also tested against a brute-force model with its own version of the puzzle's rules, and the score against a plain tally of random games.
 
 ## What's only tested
 
-- That a homework gets made at all, and that its last hint catches its slip. All 180 sheets are tried.
-- The pupil's words. On all 180 sheets, each number that a sound line rules out really is impossible. The sentences are tested by examples.
-- Everything on the page: that the board draws the right numbers, signs and highlights, that clicks and keys reach the rules, the score, saving, addresses, and two tabs at once.
+- The generator, on all 180 sheets: that a homework gets made at all, that its clues include every row and column and can be drawn, that a wrong number leaves the pupil stuck, and that the last hint catches the slip.
+- That sheets don't change. Each is compared with its line in rules/published-sheets.txt, which covers its numbers, its clues, the pupil's steps and the steps that hints give.
+- The pupil's words. On all 180 sheets, each number that a sound line rules out really is impossible, and together they leave just its answer. The sentences are tested by examples.
+- That the slip isn't given away: by the pupil's chatter or the note on all 180 sheets, and by how the lines are drawn on one.
+- That replaying the saved moves gives the same marking, on random games.
+- Everything on the page: that the board draws what it's given, in the right ink, that clicks and keys reach the desk, saving, addresses, and two tabs at once. One sheet of each pupil's is played to the end. The handwritten numerals are tested to differ, but not to look like their numbers.
 
 ## The code
 
 | In site/src | |
 |-|-|
 | rules/ | The logic, with no vars or views. Start at step.stet, challenge.stet and homework.stet. author.stet writes the sheets, and changing how it does so changes what saved games and links refer to. |
-| desk/ | What the player is in the middle of, and what the page should show and say, as plain values |
+| desk/ | What the player is in the middle of, and what the page should show and say, as plain values. playable.stet proves that the moves can be made. |
 | views/ | The HTML and SVG, each with its styles |
 | session.stet | The open sheet and the saved mark book |
 
