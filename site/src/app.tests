@@ -51,6 +51,19 @@ test "Enter on another button presses it, and doesn't hand the marks in" {
   expect heading(tab) == "Does line 1 of 11 follow?" and score(tab) == "10/10"
 }
 
+test "Enter held down on a blank picks it, and doesn't hand the marks in" {
+  tab = open_tab("/")
+  press_each(tab, "c 1 tab")
+  expect tab.is_focused("A2, blank")
+  tab.key_down("enter")
+  tab.key_repeat("enter")
+  tab.key_up("enter")
+  expect tab.attribute("A2, blank", "aria-current") == "true"
+  expect score(tab) == "10/10"
+  tab.press("enter")
+  expect score(tab) == "9/10"
+}
+
 test "keys don't reach the book while the help is open" {
   tab = open_tab("/")
   tab.click("How to mark")
