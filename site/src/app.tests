@@ -1,5 +1,5 @@
 import test_tabs { BrowserTab, css, open_tab }
-import ./player { board_in, catch_the_slip, heading, put, score }
+import ./player { board_in, catch_the_slip, finish_the_grid, heading, put, score }
 
 with test_tabs
 
@@ -62,6 +62,43 @@ test "Enter held down on a blank picks it, and doesn't hand the marks in" {
   expect score(tab) == "10/10"
   tab.press("enter")
   expect score(tab) == "9/10"
+}
+
+// The screen shows a control as "[label]", "[label: text]", "[label, on]" or "[label, disabled]".
+fn enabled_controls(tab: BrowserTab) -> List<Text> {
+  var labels = List<Text>()
+  for piece in tab.screen().split('[') {
+    (control, some(_)) = piece.cut(']') else continue
+    if not control.ends_with(", disabled") { labels.push(control.cut(':').0.replace(", on", "")) }
+  }
+
+  labels
+}
+
+test "holding Enter does no more than pressing it, on any control and at any stage" {
+  set_time_limit(120s)
+  tab = open_tab("/")
+  caught = "right right right right c 1 enter"
+  match each("reading", "challenging", "caught", "choosing", "drafting", "finished") {
+    "reading" => tab.press("right")
+    "challenging" => press_each(tab, "c 1")
+    "caught" => press_each(tab, caught)
+    "choosing" => press_each(tab, "{caught} enter")
+    "drafting" => press_each(tab, "{caught} enter right 2")
+    else => {
+      catch_the_slip(tab)
+      finish_the_grid(tab)
+    }
+  }
+
+  controls = enabled_controls(tab)
+  expect controls.size == tab.count(css("button:not([disabled]), a"))
+  tab.focus(controls[each(0..controls.size)])
+  tab.key_down("enter")
+  pressed = (tab.screen(), tab.stored(:local, "mark-book"))
+  for _ in 0..3 { tab.key_repeat("enter") }
+  tab.key_up("enter")
+  expect (tab.screen(), tab.stored(:local, "mark-book")) == pressed
 }
 
 test "keys don't reach the book while the help is open" {
