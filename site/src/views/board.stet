@@ -24,6 +24,12 @@ fn track(position: Int) -> Int { 2 * position + 2 }
 view Tile(square: Square, scene: Scene, on.act: Action) {
   live has_cursor = scene.cursor == square.cell
 
+  // If Enter's repeats counted, the press that picks a square would go on to hand the marks in.
+  fn press_enter(key: KeyEvent) {
+    if key.repeat { return }
+    on.act(if @has_cursor { :submit } else { :select(square.cell) })
+  }
+
   <button
     class="plain square ink-{square.ink.name}"
     class.blank={square.digit is none}
@@ -34,7 +40,7 @@ view Tile(square: Square, scene: Scene, on.act: Action) {
     aria-current={if @has_cursor { "true" }}
     disabled={not scene.open.has(square.cell)}
     on.click={on.act(:select(square.cell))}
-    on.keydown.enter.prevent={on.act(if @has_cursor { :submit } else { :select(square.cell) })}
+    on.keydown.enter.prevent={press_enter(event)}
   >
     if square.digit is some(digit) {
       if square.ink == :printed { "{digit}" } else { <Numeral digit={digit} key={digit}/> }
