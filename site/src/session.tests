@@ -1,4 +1,5 @@
-import test_tabs { css, open_tab }
+import json
+import test_tabs { BrowserTab, css, open_tab }
 import ./player {
   board_in, catch_the_slip, challenge_with, finish_the_grid, heading, ink, score, status, tick,
 }
@@ -97,6 +98,28 @@ test "a saved game that paid twice for one step gets its mark back, and plays on
   tab.click("Finish the grid")
   tick(open_tab("/?pupil=pip&sheet=3"), 1)
   expect heading(tab) == "Finish the grid: 7 to go" and score(tab) == "9/10"
+}
+
+test "a finished game that paid twice for one step gets its mark back in the pile too" {
+  tab = open_tab("/")
+  tab.store(:local, "mark-book", charged_twice)
+  tab.reload()
+  tab.click("Finish the grid")
+  finish_the_grid(tab)
+
+  // The first release would have kept the repeated step, and scored the game 8.
+  var book = saved_book(tab)
+  book.entries[0].moves.insert(6, book.entries[0].moves[5])
+  book.entries[0].score = 8
+  tab.store(:local, "mark-book", json.encode(book))
+  tab.reload()
+  expect score(tab) == "9/10"
+  tab.click("Homework pile")
+  expect tab.is_visible("Sheet 1 9/10")
+}
+
+fn saved_book(tab: BrowserTab) -> MarkBook {
+  json.decode<MarkBook>(tab.stored(:local, "mark-book") else panic("a move has been made"))
 }
 
 test "the page plays on when what's saved is damaged, or nothing can be saved" {
