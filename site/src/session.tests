@@ -1,5 +1,6 @@
 import json
 import test_tabs { BrowserTab, css, open_tab }
+import ./desk/mark_book { Entry }
 import ./player {
   board_in, catch_the_slip, challenge_with, finish_the_grid, heading, ink, score, status, tick,
 }
@@ -120,6 +121,33 @@ test "a finished game that paid twice for one step gets its mark back in the pil
 
 fn saved_book(tab: BrowserTab) -> MarkBook {
   json.decode<MarkBook>(tab.stored(:local, "mark-book") else panic("a move has been made"))
+}
+
+test "however a finished sheet is opened, the pile agrees with it, whatever score was saved" {
+  tab = open_tab("/")
+  tab.click("Hint, for one mark")
+  catch_the_slip(tab)
+  finish_the_grid(tab)
+  finished = saved_book(tab).entries[0]
+  tab.click("Next sheet")
+
+  other = Entry { sheet: Sheet { pupil: :pip, number: 2 }, moves: [:tick], score: 4 }
+  stale = Entry { ..finished, score: each(none, some(0), some(8), some(10)) }
+  tab.store(:local, "mark-book", json.encode(MarkBook { entries: [other, stale] }))
+  match each("its address", "no address", "Back", "the pile") {
+    "its address" => tab.visit("/?pupil=pip&sheet=1")
+    "no address" => tab.visit("/")
+    "Back" => tab.back()
+    else => {
+      tab.click("Homework pile")
+      tab.click(css(".sheets a:first-child"))
+    }
+  }
+
+  expect heading(tab) == "Marked and corrected" and score(tab) == "9/10"
+  tab.click("Homework pile")
+  expect tab.texts(css(".sheets .marked small")) == ["9/10", "4/10"]
+  expect saved_book(tab).entries == [other, finished]
 }
 
 test "the page plays on when what's saved is damaged, or nothing can be saved" {
