@@ -22,9 +22,14 @@ task follow_address {
   restart on addressed_sheet()
 
   wanted = addressed_sheet() else return router.replace(link_to(@open_sheet))
-  if wanted == @open_sheet { return }
-  @open_sheet = wanted
-  @open_desk = resumed(wanted, @saved)
+  if wanted != @open_sheet {
+    @open_sheet = wanted
+    @open_desk = resumed(wanted, @saved)
+  }
+
+  // The pile shows the score that was saved, which may have counted moves that no longer do.
+  marking = @open_desk.marking
+  if marking.is_finished() and @saved.entry(wanted).score != marking.score() { save() }
 }
 
 // Another tab may have the same sheet open. What's saved can have moves that no longer count, so
@@ -37,7 +42,10 @@ fn catch_up() {
 pub fn act(action: Action) {
   moves_before = @open_desk.marking.moves.size
   @open_desk.act(action)
-  if @open_desk.marking.moves.size == moves_before { return }
+  if @open_desk.marking.moves.size != moves_before { save() }
+}
+
+fn save() {
   (current, progress) = (@open_sheet, @open_desk.marking)
   @slot.change(book => book.record(current, progress))
 }
