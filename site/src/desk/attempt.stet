@@ -12,6 +12,12 @@ pub data Attempt {
 }
 
 pub fn Attempt.mark_at(self, cell: Cell) -> Digit? {
+  claim if result is some(digit) {
+    @marks.has(Mark { cell, digit })
+  } else {
+    every mark in @marks { mark.cell != cell }
+  }
+
   @marks.first_where(mark => mark.cell == cell)?.digit
 }
 

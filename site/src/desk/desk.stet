@@ -99,6 +99,26 @@ pub type Action =
   | hint
   | start_over
 
+// What the rules make of the marks or the step on the desk, unless those have just been judged.
+spec fn handed_in(desk: Desk) -> Marking {
+  var marking = desk.marking
+  match desk.stage {
+    :challenging(attempt) if attempt.verdict is none and attempt.marks.size > 0 =>
+      _ = marking.challenge(desk.line, attempt.marks)
+    :drafting(draft) if draft.rebuttal is none and draft.digit is some(digit) =>
+      _ = marking.write(Step { cell: draft.cell, digit, cites: draft.cites })
+    else => {}
+  }
+
+  marking
+}
+
+spec fn hinted(desk: Desk) -> Marking {
+  var marking = desk.marking
+  if desk.stage is not :caught(_) | :finished { marking.hint() }
+  marking
+}
+
 // An action that makes no sense at this stage does nothing.
 pub fn Desk.act(edit self, action: Action) {
   claim identical(@marking.homework, old @marking.homework)
@@ -111,6 +131,19 @@ pub fn Desk.act(edit self, action: Action) {
     :submit | :hint => lost_before <= @marking.marks_lost() <= lost_before + 1
     else => @marking.marks_lost() == lost_before
   }
+
+  // The desk judges nothing and waives nothing itself, so what's claimed of a Marking holds here.
+  claim match action {
+    :submit => identical(@marking, handed_in(old self))
+    :hint => identical(@marking, hinted(old self))
+    :start_over if old @stage is :finished => identical(@marking, Marking(@marking.homework))
+    :tick => identical(@marking.correction, old @marking.correction)
+      and @marking.counterexample == old @marking.counterexample
+    else => identical(@marking, old @marking)
+  }
+
+  // Nobody pays for a mistake without being shown it.
+  claim if action == :submit and @marking.marks_lost() > lost_before { @is_setback() }
 
   // The page saves when the number of moves changes.
   claim if @marking.moves.size == old @marking.moves.size { identical(@marking, old @marking) }
