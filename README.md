@@ -15,6 +15,13 @@ It's written in Stet, whose pages are experimental. It has been tried only in Ch
     stet prove
     stet release        # writes the site to site/dist
 
+## Open questions
+
+- **Should a second try count?** "Mark it again" erases the finished working without asking, and the next finish replaces the score. So anyone who has seen the answer can get a gold star, and a worse try loses one. The pile could keep the first score instead.
+- **Should Enter always hand in?** It presses whichever button has the focus. After a click on a clue it drops that clue again, and after a click on Hint it can buy another. The help says only "hand it in".
+- **Should pencil work be kept?** Marks or a step that haven't been handed in are dropped by a reload, by a move on the same sheet in another tab, or, for a step, by picking another cell.
+- **Should a damaged mark book be announced?** If any of it can't be read, the page starts an empty one without a word. The old text stays in the browser, under "mark-book.unread".
+
 ## The rules
 
 A **counterexample** to a step keeps the numbers already on the grid, fills the cells that the cited clues touch, obeys those clues, and has another number in the step's cell. A step **follows** if it has no counterexample. Rows and columns are clues too, so one that isn't cited doesn't count.
@@ -25,6 +32,7 @@ The brief leaves these open, and this is how they're settled:
 - The lines after the slip follow too, taking its number as given. If that number is wrong, the pupil ends up stuck.
 - A step can cite at most five clues, or citing everything would justify any right answer.
 - You start with 10 marks. A failed challenge, an unsound step or a hint costs one, down to 0. Repeating the same one costs nothing more, in whatever order its marks are made or its clues cited. Ticks are never judged, and marks that leave the answer possible cost nothing.
+- The pile shows each sheet's last finished score. If that isn't what its saved moves now earn, it's corrected when the sheet is opened.
 
 ## What's proved
 
@@ -32,8 +40,9 @@ The brief leaves these open, and this is how they're settled:
 - **Challenging.** Until the slip is caught, marks on the blanks of a line that you've reached are upheld exactly when they're a counterexample, or a part of one that rules the answer out. A line that follows can't be caught.
 - **Finishing.** Once the slip is caught, a step on a blank that cites up to five of the puzzle's clues is written exactly when it follows, and is otherwise refused with a real counterexample. No number of yours disagrees with a solution of the printed puzzle, and a finished grid solves it.
 - **You can really make those moves.** The desk's actions can reach any line, mark any counterexample on the blanks that its clues touch, and ink any step that would be written.
-- **You can't get stuck.** Until the grid is full, a hint sets up a step that needs only the right number, in whatever order you've worked.
-- **The score** is as the rules above give it. No action costs more than one mark, only handing something in or taking a hint costs any, and none comes back unless you begin a finished sheet again.
+- **What you hand in is what's judged.** The desk passes on your marks or your step unchanged, and no other action catches the slip or writes a number.
+- **You can't get stuck.** Once the slip is caught, and until the grid is full, a hint sets up a step that needs only the right number, in whatever order you've worked.
+- **The score** is as the rules above give it. No action costs more than one mark, only handing something in or taking a hint costs any, and none comes back unless you begin a finished sheet again. When a mistake costs a mark, the desk has the reason ready to show.
 - **The board is given** the right number for each cell, the cited clues to highlight, and just the blanks that you may pick. While there's room, it's given every clue to cite.
 - **The mark book** keeps a sheet's moves and its last finished score, and recording one sheet leaves the others alone.
 
@@ -41,7 +50,7 @@ Where the proofs stop:
 
 - They begin at `Desk.act`, and end at `scene_of` and `MarkBook.record`. None covers a view, session.stet or the browser's storage.
 - They're about calls that return, so they don't rule out a panic or a slow search.
-- They rest on the short definitions of a grid, a row and a column, and on the `spec fn`s, above all `obeys`, `keeps` and `is_counterexample`. So the search is also tested against a brute-force model with its own version of the puzzle's rules, and the score against a plain tally of random games.
+- They rest on short definitions, such as those of a grid, a row and a column, and on the `spec fn`s, above all `obeys`, `keeps` and `is_counterexample`. So the search is also tested against a brute-force model with its own version of the puzzle's rules, and the score against a plain tally of random games.
 
 ## What's only tested
 
@@ -50,7 +59,7 @@ Where the proofs stop:
 - The pupil's words. On all 180 sheets, each number that a sound line rules out really is impossible, and together they leave just its answer. The sentences are tested by examples.
 - That the slip isn't given away: by the pupil's chatter or the note on all 180 sheets, and by how the lines are drawn on one.
 - That replaying the saved moves gives the same marking, on random games.
-- Everything on the page: that the board draws what it's given, in the right ink, that clicks and keys reach the desk, saving, addresses, and two tabs at once. One sheet of each pupil's is played to the end. The handwritten numerals are tested to differ, but not to look like their numbers.
+- Everything on the page: that the board draws what it's given, in the right ink, that clicks and keys reach the desk, that holding Enter presses just once, saving, the pile's scores, addresses, and two tabs at once. One sheet of each pupil's is played to the end. The handwritten numerals are tested to differ, but not to look like their numbers.
 
 ## The code
 
