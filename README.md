@@ -15,13 +15,6 @@ It's written in Stet, whose pages are experimental. It has been tried only in Ch
     stet prove
     stet release        # writes the site to site/dist
 
-## Open questions
-
-- **Should a second try count?** "Mark it again" erases the finished working without asking, and the next finish replaces the score. So anyone who has seen the answer can get a gold star, and a worse try loses one. The pile could keep the first score instead.
-- **Should Enter always hand in?** It presses whichever button has the focus. After a click on a clue it drops that clue again, and after a click on Hint it can buy another. The help says only "hand it in".
-- **Should pencil work be kept?** Marks or a step that haven't been handed in are dropped by a reload, by a move on the same sheet in another tab, or, for a step, by picking another cell.
-- **Should a damaged mark book be announced?** If any of it can't be read, the page starts an empty one without a word. The old text stays in the browser, under "mark-book.unread".
-
 ## The rules
 
 A **counterexample** to a step keeps the numbers already on the grid, fills the cells that the cited clues touch, obeys those clues, and has another number in the step's cell. A step **follows** if it has no counterexample. Rows and columns are clues too, so one that isn't cited doesn't count.
@@ -32,7 +25,11 @@ The brief leaves these open, and this is how they're settled:
 - The lines after the slip follow too, taking its number as given. If that number is wrong, the pupil ends up stuck.
 - A step can cite at most five clues, or citing everything would justify any right answer.
 - You start with 10 marks. A failed challenge, an unsound step or a hint costs one, down to 0. Repeating the same one costs nothing more, in whatever order its marks are made or its clues cited. Ticks are never judged, and marks that leave the answer possible cost nothing.
-- The pile shows each sheet's last finished score. If that isn't what its saved moves now earn, it's corrected when the sheet is opened.
+- **The first score stands.** The pile, its gold stars and its tally show only each sheet's first finish, and nothing on a later try changes that, in any tab. If it isn't what the working that earned it now gives, it's corrected when the sheet is opened.
+- Every later try is practice, which starts from 10 and is judged, saved and resumed like the first. The page says so, gives the score that stands, and awards no gold star. In a mark book from before there was practice, the score that's there counts as the first.
+- **Enter hands in** a challenge or a step after a click on a blank, a number, a clue or Hint, and does nothing if it isn't ready. After a click on Hint it never buys a hint. It presses a control that you've moved to with Tab.
+- **Pencil work isn't saved.** Marks or a step that haven't been handed in are dropped by a reload, by opening another sheet, by a move on the same sheet in another tab, or, for a step, by picking another cell.
+- **A mark book that can't be read** is never replaced without a word. The page says that it has started a new one, until you dismiss that or leave. The old text stays in the browser, under "mark-book.unread".
 
 ## What's proved
 
