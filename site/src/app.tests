@@ -1,11 +1,7 @@
 import test_tabs { BrowserTab, css, open_tab }
-import ./player { board_in, catch_the_slip, finish_the_grid, heading, put, score }
+import ./player { board_in, catch_the_slip, enabled_controls, finish_the_grid, heading, press_each, put, score }
 
 with test_tabs
-
-fn press_each(tab: BrowserTab, keys: Str) {
-  for key in keys.split(' ') { tab.press(key) }
-}
 
 test "a sheet can be marked from the keyboard" {
   tab = open_tab("/")
@@ -62,17 +58,6 @@ test "Enter held down on a blank picks it, and doesn't hand the marks in" {
   expect score(tab) == "10/10"
   tab.press("enter")
   expect score(tab) == "9/10"
-}
-
-// The screen shows a control as "[label]", "[label: text]", "[label, on]" or "[label, disabled]".
-fn enabled_controls(tab: BrowserTab) -> List<Text> {
-  var labels = List<Text>()
-  for piece in tab.screen().split('[') {
-    (control, some(_)) = piece.cut(']') else continue
-    if not control.ends_with(", disabled") { labels.push(control.cut(':').0.replace(", on", "")) }
-  }
-
-  labels
 }
 
 test "holding Enter does no more than pressing it, on any control and at any stage" {

@@ -1,6 +1,9 @@
 // What Enter does, after a click and after Tab.
 import test_tabs { BrowserTab, css, open_tab }
-import ./player { board_in, catch_the_slip, heading, highlights_just, put, score, tick }
+import ./player {
+  board_in, catch_the_slip, enabled_controls, heading, highlights_just, press_each, put, score,
+  tick,
+}
 
 with test_tabs
 
@@ -62,4 +65,74 @@ test "Enter presses a clue or Hint that was reached with Tab" {
   move_to(tab, hint, "tab")
   tab.press("enter")
   expect score(tab) == "9/10" and tab.count(css(".hint")) == 1
+}
+
+// The keys that reach each stage. The marks and the step are right, and ready to hand in.
+const challenging = "right right right right c 1"
+const choosing = "{challenging} enter enter"
+const drafting = "{choosing} right 1"
+
+fn after(keys: Str, browser: Str = "tab") -> BrowserTab {
+  tab = open_tab("/", browser: browser)
+  press_each(tab, keys)
+  tab
+}
+
+// Unlike `click`, this will press a control that's disabled.
+fn press_on(tab: BrowserTab, control: Str) {
+  tab.hover(control)
+  tab.pointer_down()
+  tab.pointer_up()
+}
+
+test "whatever was clicked, Enter does just what the button that hands in would, even if held" {
+  set_time_limit(120s)
+  (keys, button) = each((challenging, "Make my case"), (drafting, "Ink it in"))
+  (by_key, by_button) = (after(keys), after(keys, browser: "other"))
+  leaving = ["Homework pile", "How to mark", "Withdraw", button]
+  controls = enabled_controls(by_key).filter(control => not leaving.any(it => it == control))
+    + [css(".square:disabled[aria-label^='C1']"), css(".clue[aria-label='B3 < B4']")]
+  control = controls[each(0..controls.size)]
+  for tab in [by_key, by_button] { press_on(tab, control) }
+
+  by_key.key_down("enter")
+  by_key.key_repeat("enter")
+  by_key.key_up("enter")
+  if by_button.is_enabled(button) { by_button.click(button) }
+  expect by_key.screen() == by_button.screen()
+  expect by_key.stored(:local, "mark-book") == by_button.stored(:local, "mark-book")
+}
+
+test "however a pointer leaves the focus on Hint, and at any stage, Enter costs nothing" {
+  set_time_limit(120s)
+  tab = after(each("right", "c", choosing, "{choosing} left"))
+  match each("click", "tap", "right click", "slide off", "keyboard first") {
+    "click" => tab.click(hint)
+    "tap" => tab.tap(hint)
+    "right click" => tab.right_click(hint)
+    "slide off" => {
+      tab.hover(hint)
+      tab.pointer_down()
+      tab.hover(css(".note h2"))
+      tab.pointer_up()
+    }
+    else => {
+      tab.focus(hint)
+      tab.click(hint)
+    }
+  }
+
+  before = tab.screen()
+  press_each(tab, "enter shift+enter enter")
+  expect tab.screen() == before
+}
+
+test "a control that was clicked is pressed by Enter again once Tab has come back to it" {
+  set_time_limit(120s)
+  (keys, control) = each(("right", hint), (drafting, "row 2"), (drafting, "Cite column A"))
+  (by_key, by_click) = (after(keys), after(keys, browser: "other"))
+  by_key.click(control)
+  press_each(by_key, "shift+tab tab enter")
+  for _ in 0..2 { by_click.click(control) }
+  expect by_key.screen() == by_click.screen()
 }

@@ -27,6 +27,21 @@ pub fn highlights_just(tab: BrowserTab, clues: [Str]) -> Bool {
     and clues.all(clue => tab.count(css(".clue[aria-pressed='true'][aria-label='{clue}']")) == 1)
 }
 
+// The screen shows a control as "[label]", "[label: text]", "[label, on]" or "[label, disabled]".
+pub fn enabled_controls(tab: BrowserTab) -> List<Text> {
+  var labels = List<Text>()
+  for piece in tab.screen().split('[') {
+    (control, some(_)) = piece.cut(']') else continue
+    if not control.ends_with(", disabled") { labels.push(control.cut(':').0.replace(", on", "")) }
+  }
+
+  labels
+}
+
+pub fn press_each(tab: BrowserTab, keys: Str) {
+  for key in keys.split(' ') { tab.press(key) }
+}
+
 pub fn heading(tab: BrowserTab) -> Text { tab.texts(css(".note h2")).join("") }
 
 pub fn status(tab: BrowserTab) -> Text { tab.texts(css(".note [role='status']")).join("") }
