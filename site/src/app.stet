@@ -6,6 +6,7 @@ import ./session
 import ./views/book { Book }
 import ./views/help { Help }
 import ./views/pile { Pile }
+import ./views/tool { note_tab_press }
 
 const config = site.Config { base: "./" }
 
@@ -14,10 +15,22 @@ view Page() {
   var shows_help = false
   var listener = shortcuts.Listener()
 
-  // The focus follows the cursor, since that's where Enter hands an answer in.
+  live is_writing = session.open_desk.stage is :challenging(_) | :drafting(_)
+
   fn press(key: KeyEvent) {
+    if key.key == "Tab" { note_tab_press() }
+
+    // No control has the focus after a click on one that's disabled, or that the click removes.
+    if key.key == "Enter" and key.target_is_self and @is_writing {
+      key.prevent_default()
+      if not key.repeat { session.act(:submit) }
+      return
+    }
+
     session.act(@listener.press(key, commands_for(session.open_desk)) else return)
-    if session.open_desk.stage is :challenging(_) | :drafting(_) { Window.focus("cursor") }
+
+    // The focus follows the cursor, since that's where Enter hands an answer in.
+    if @is_writing { Window.focus("cursor") }
   }
 
   <div class="desk light" on.keydown={press(event)}>

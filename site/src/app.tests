@@ -1,5 +1,7 @@
 import test_tabs { BrowserTab, css, open_tab }
-import ./player { board_in, catch_the_slip, enabled_controls, finish_the_grid, heading, press_each, put, score }
+import ./player {
+  board_in, catch_the_slip, enabled_controls, finish_the_grid, heading, press_each, put, score,
+}
 
 with test_tabs
 

@@ -4,6 +4,7 @@ import ../desk/scene { Scene, Square }
 import ../rules/clue { Clue }
 import ../rules/grid { Cell, Side, column_letter }
 import ./pen { Numeral, Ring }
+import ./tool { Tool }
 
 pub view Board(side: Side, clues: [Clue], scene: Scene, on.act: Action) {
   <div class="board side-{side}" role="group" aria-label="The grid">
@@ -14,7 +15,7 @@ pub view Board(side: Side, clues: [Clue], scene: Scene, on.act: Action) {
       if scene.cited.has(clue) {
         <Highlight cells={clue.cells(side)} is_broken={scene.broken == clue}/>
       }
-      <ClueMark clue={clue} scene={scene} on.cite={on.act(:cite(clue))}/>
+      <ClueMark clue={clue} scene={scene} on.act={on.act(value)}/>
     }
   </div>
 }
@@ -80,8 +81,8 @@ fn tracks_of(clue: Clue) -> (Int, Int) {
   }
 }
 
-view ClueMark(clue: Clue, scene: Scene, on.cite) {
-  <button
+view ClueMark(clue: Clue, scene: Scene, on.act: Action) {
+  <Tool
     class="plain clue"
     class.broken={scene.broken == clue}
     style.grid-row={tracks_of(clue).0}
@@ -89,7 +90,8 @@ view ClueMark(clue: Clue, scene: Scene, on.cite) {
     aria-label={clue.label()}
     aria-pressed={scene.cited.has(clue)}
     disabled={not scene.citable.has(clue)}
-    on.click={on.cite()}
+    on.click={on.act(:cite(clue))}
+    on.hand_in={on.act(:submit)}
   >
     <svg viewBox="-10 -10 20 20" aria-hidden="true">
       <circle class="halo" r="10"/>
@@ -100,7 +102,7 @@ view ClueMark(clue: Clue, scene: Scene, on.cite) {
         :dot(_, _) => <circle class="dot" r="4.5"/>
       }
     </svg>
-  </button>
+  </Tool>
 }
 
 // A sign points at the smaller number.

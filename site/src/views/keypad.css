@@ -1,6 +1,6 @@
 .keypad { display: flex; gap: 0.35rem; }
 
-button {
+.key {
   flex: 0 1 3rem;
   min-width: 0;
   height: 2.75rem;
@@ -10,6 +10,6 @@ button {
   background: var(--paper);
 }
 
-button:enabled:hover { border-color: var(--print); }
-button[aria-pressed="true"] { color: white; background: var(--print); }
-button :global(.numeral) { --nib: 8; width: 2rem; height: 2rem; }
+.key:enabled:hover { border-color: var(--print); }
+.key[aria-pressed="true"] { color: white; background: var(--print); }
+.key :global(.numeral) { --nib: 8; width: 2rem; height: 2rem; }

@@ -21,8 +21,8 @@ footer > :enabled:hover { filter: brightness(1.08); }
 .hint { display: flex; gap: 0.4rem; align-items: center; color: var(--print); font-weight: 600; }
 
 .chips { display: flex; flex-wrap: wrap; gap: 0.35rem; }
-.chips button { padding: 0 0.75rem; border: 1px dashed #8f8246; border-radius: 1.2rem; background: none; }
-.chips button[aria-pressed="true"] { border: 1px solid #c99700; color: var(--print); background: var(--amber); }
+.chip { padding: 0 0.75rem; border: 1px dashed #8f8246; border-radius: 1.2rem; background: none; }
+.chip[aria-pressed="true"] { border: 1px solid #c99700; color: var(--print); background: var(--amber); }
 
 .report { display: flex; gap: 0.5rem 2rem; margin: 0; }
 .report dt { color: #4a4430; font-size: 0.8rem; }

@@ -6,6 +6,7 @@ import ../desk/desk { Action, Desk }
 import ../desk/draft { Draft }
 import ../rules/marking { Marking, full_marks }
 import ./keypad { Keypad }
+import ./tool { Tool }
 
 pub view Note(desk: Desk, next_sheet: Href, on.act: Action) {
   <section class="note" class.setback={desk.is_setback()} aria-label="Your move">
@@ -32,13 +33,14 @@ pub view Note(desk: Desk, next_sheet: Href, on.act: Action) {
       if desk.has_hint() {
         // The second half of a double click may have been meant for the button that was here
         // before.
-        <button
+        <Tool
           class="end"
           aria-label="Hint, for one mark"
           on.click={if event.click_count <= 1 { on.act(:hint) }}
+          on.hand_in={on.act(:submit)}
         >
           "Hint"<small>"−1"</small>
-        </button>
+        </Tool>
       }
     </footer>
   </section>
@@ -91,14 +93,16 @@ view Drafting(desk: Desk, draft: Draft, on.act: Action) {
 
   <div class="chips" role="group" aria-label="Clues to cite">
     for clue in @offered key clue.label() {
-      <button
+      <Tool
+        class="chip"
         aria-label="Cite {clue.label()}"
         aria-pressed={draft.cites.has(clue)}
         disabled={not draft.can_toggle(clue)}
         on.click={on.act(:cite(clue))}
+        on.hand_in={on.act(:submit)}
       >
         {clue.label()}
-      </button>
+      </Tool>
     }
   </div>
   <Keypad side={desk.side()} chosen={draft.digit} on.act={on.act(value)}/>
