@@ -15,7 +15,7 @@ pub var open_sheet = addressed_sheet() else @saved.latest_sheet()
 pub var open_desk = resumed(@open_sheet, @saved)
 
 fn resumed(sheet: Sheet, book: MarkBook) -> Desk {
-  Desk(Marking.replayed(homework_for(sheet), book.entry(sheet).moves))
+  Desk(Marking.replayed(homework_for(sheet), book.entry(sheet).latest_moves()))
 }
 
 task follow_address {
@@ -28,14 +28,16 @@ task follow_address {
   }
 
   // The pile shows the score that was saved, which may have counted moves that no longer do.
-  marking = @open_desk.marking
-  if marking.is_finished() and @saved.entry(wanted).score != marking.score() { save() }
+  (entry, homework) = (@saved.entry(wanted), @open_desk.marking.homework)
+  if entry.score != entry.earned_score(homework) {
+    @slot.change(book => book.correct(wanted, homework))
+  }
 }
 
 // Another tab may have the same sheet open. What's saved can have moves that no longer count, so
 // it's replayed before it's compared.
 fn catch_up() {
-  marking = Marking.replayed(@open_desk.marking.homework, @saved.entry(@open_sheet).moves)
+  marking = Marking.replayed(@open_desk.marking.homework, @saved.entry(@open_sheet).latest_moves())
   if marking.moves != @open_desk.marking.moves { @open_desk = Desk(marking) }
 }
 

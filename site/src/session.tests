@@ -39,7 +39,7 @@ test "the next sheet starts afresh, and the pile keeps the score" {
   expect heading(tab) == "Marked and corrected"
 }
 
-test "marking a sheet again keeps its old score until it's finished" {
+test "marking a sheet again keeps its first score" {
   tab = open_tab("/")
   tab.click("Hint, for one mark")
   catch_the_slip(tab)

@@ -1,11 +1,21 @@
 // What's kept between visits.
 import json { Json }
+import ../rules/homework { Homework }
 import ../rules/marking { Marking, Move }
 import ../rules/sheet { Pupil, Sheet }
 
-// `score` is from the last time that the sheet was finished.
-pub data Entry { sheet: Sheet, moves: List<Move>, score: Int? }
+// `moves` and `score` are the first try's, and `practice` has the moves of the latest try after it.
+// Earlier releases kept every try in `moves`, so a score may stand beside unfinished ones.
+pub data Entry { sheet: Sheet, moves: List<Move>, score: Int?, practice: List<Move>? = none }
 pub Entry is Json
+
+pub fn Entry.latest_moves(self) -> List<Move> { @practice else @moves }
+
+// The score that the first try's moves earn today, or the saved one if those moves are gone.
+pub fn Entry.earned_score(self, homework: Homework) -> Int? {
+  first = Marking.replayed(homework, @moves)
+  if first.is_finished() { some(first.score()) } else { @score }
+}
 
 // The sheet that was worked on last is at the end.
 pub data MarkBook { entries: List<Entry> = [] }
@@ -23,16 +33,44 @@ pub fn MarkBook.entry(self, sheet: Sheet) -> Entry {
 }
 
 pub fn MarkBook.record(edit self, sheet: Sheet, marking: Marking) {
-  claim @entry(sheet).moves == marking.moves and @latest_sheet() == sheet
-  claim @entry(sheet).score
-    == if marking.is_finished() { some(marking.score()) } else { old @entry(sheet).score }
+  spec before = old @entry(sheet)
+  claim @entry(sheet).latest_moves() == marking.moves and @latest_sheet() == sheet
+  claim if before.score is none {
+    @entry(sheet).moves == marking.moves
+      and @entry(sheet).score == if marking.is_finished() { some(marking.score()) } else { none }
+  }
+
+  // Whatever is played, on any sheet, every score stays, and so does the working that earned it.
+  claim every scored: Sheet {
+    if (old self).entry(scored).score is some(score) {
+      @entry(scored).score == score and @entry(scored).moves == (old self).entry(scored).moves
+    }
+  }
 
   // No other sheet's marking is lost, and this one isn't counted twice.
   claim @entries == (old @entries).filter(entry => entry.sheet != sheet) + [@entry(sheet)]
 
-  score = if marking.is_finished() { some(marking.score()) } else { @entry(sheet).score }
-  @entries.retain(entry => entry.sheet != sheet)
-  @entries.push(Entry { sheet, moves: marking.moves, score })
+  entry = @entry(sheet)
+  if entry.score is not none { return @put(Entry { ..entry, practice: marking.moves }) }
+  score = if marking.is_finished() { some(marking.score()) } else { none }
+  @put(Entry { sheet, moves: marking.moves, score, practice: none })
+}
+
+// A saved score may have counted moves that no longer do. Practice has no say in the new one.
+pub fn MarkBook.correct(edit self, sheet: Sheet, homework: Homework) {
+  spec before = old @entry(sheet)
+  spec first = Marking.replayed(homework, before.moves)
+  claim @entry(sheet).score == if first.is_finished() { some(first.score()) } else { before.score }
+  claim @entry(sheet).moves == before.moves and @entry(sheet).practice == before.practice
+  claim @entries == (old @entries).filter(entry => entry.sheet != sheet) + [@entry(sheet)]
+
+  entry = @entry(sheet)
+  @put(Entry { ..entry, score: entry.earned_score(homework) })
+}
+
+fn MarkBook.put(edit self, take entry: Entry) {
+  @entries.retain(other => other.sheet != entry.sheet)
+  @entries.push(entry)
 }
 
 pub fn MarkBook.latest_sheet(self) -> Sheet {

@@ -1,0 +1,103 @@
+// A sheet's first score stands, and every later try is practice.
+import json
+import test_tabs { BrowserTab, css, open_blank_tab, open_tab }
+import ./desk/mark_book { MarkBook }
+import ./player { catch_the_slip, challenge_with, finish_the_grid, heading, score, tick }
+
+with test_tabs
+
+fn run_with_hints(tab: BrowserTab, hints: Int) {
+  for _ in 0..hints { tab.click("Hint, for one mark") }
+  catch_the_slip(tab)
+  finish_the_grid(tab)
+}
+
+// The scores in the pile, and then its tally.
+fn pile(tab: BrowserTab) -> List<Text> {
+  tab.click("Homework pile")
+  shown = tab.texts(css(".sheets .marked small")) + tab.texts(css(".tally"))
+  tab.click("Close")
+  shown
+}
+
+fn open_from_pile(tab: BrowserTab, number: Int) {
+  tab.click("Homework pile")
+  tab.click(css(".sheets a:nth-child({number})"))
+}
+
+fn open_with(book: Str) -> BrowserTab {
+  tab = open_blank_tab()
+  tab.store(:local, "mark-book", book)
+  tab.visit("/")
+  tab
+}
+
+test "a better second try doesn't raise the score" {
+  tab = open_tab("/")
+  run_with_hints(tab, 3)
+  tab.click("Mark it again")
+  run_with_hints(tab, 0)
+  for way in ["at once", "after a reload", "from the pile"] {
+    if way == "after a reload" { tab.reload() }
+    if way == "from the pile" {
+      open_from_pile(tab, 2)
+      open_from_pile(tab, 1)
+    }
+
+    expect heading(tab) == "Marked and corrected" and score(tab) == "10/10"
+    expect pile(tab) == ["7/10", "1 of 60 marked, with 0 gold stars."]
+  }
+}
+
+test "a worse second try doesn't lose a gold star" {
+  tab = open_tab("/")
+  run_with_hints(tab, 0)
+  tab.click("Mark it again")
+  run_with_hints(tab, 1)
+  expect tab.texts(css(".sticker text")) == ["9"]
+  expect pile(tab) == ["10/10", "1 of 60 marked, with 1 gold star."]
+}
+
+test "a sheet that an earlier release had begun again keeps its score" {
+  tab = open_with(
+    `{"entries":[{"sheet":{"pupil":"pip","number":1},"moves":["tick","tick"],"score":9}]}`
+  )
+  expect heading(tab) == "Does line 3 of 11 follow?"
+  tick(tab, 2)
+  challenge_with(tab, "B2", 1)
+  tab.click("Finish the grid")
+  finish_the_grid(tab)
+  tab.reload()
+  expect heading(tab) == "Marked and corrected" and score(tab) == "10/10"
+  expect pile(tab) == ["9/10", "1 of 60 marked, with 0 gold stars."]
+}
+
+test "practice is saved, and shared between tabs that take turns at it" {
+  (first, second) = (open_tab("/"), open_tab("/"))
+  run_with_hints(first, 1)
+  second.click("Mark it again")
+  challenge_with(first, "B2", 3)
+  tick(second, 4)
+  first.reload()
+  expect heading(first) == "Does line 5 of 11 follow?" and score(first) == "9/10"
+  first.click("Hint, for one mark")
+  challenge_with(second, "B2", 1)
+  first.click("Finish the grid")
+  finish_the_grid(first)
+  for tab in [first, second] {
+    expect heading(tab) == "Marked and corrected" and score(tab) == "8/10"
+    expect pile(tab)[0] == "9/10"
+  }
+}
+
+test "a stale score is corrected from the first try, and not from practice" {
+  tab = open_tab("/")
+  run_with_hints(tab, 2)
+  tab.click("Mark it again")
+  if each(false, true) { run_with_hints(tab, 0) }
+  var book = json.decode<MarkBook>(tab.stored(:local, "mark-book") else "")
+  book.entries[0].score = 5
+  tab.store(:local, "mark-book", json.encode(book))
+  tab.reload()
+  expect score(tab) == "10/10" and pile(tab)[0] == "8/10"
+}
