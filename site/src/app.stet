@@ -43,7 +43,7 @@ view Page() {
         <Icon name={icons.circle_help}/><span class="wide-only">"How to mark"</span>
       </button>
     </header>
-    <Book sheet={session.open_sheet} desk={session.open_desk} on.act={session.act(value)}/>
+    <Book sheet={session.open_sheet} desk={session.open_desk} standing_score={session.standing_score} on.act={session.act(value)}/>
     if @shows_pile {
       <Pile book={session.saved} current={session.open_sheet} on.close={@shows_pile = false}/>
     }

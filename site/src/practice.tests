@@ -2,7 +2,9 @@
 import json
 import test_tabs { BrowserTab, css, open_blank_tab, open_tab }
 import ./desk/mark_book { MarkBook }
-import ./player { catch_the_slip, challenge_with, finish_the_grid, heading, score, tick }
+import ./player {
+  catch_the_slip, challenge_with, finish_the_grid, heading, press_each, score, tick,
+}
 
 with test_tabs
 
@@ -20,6 +22,10 @@ fn pile(tab: BrowserTab) -> List<Text> {
   shown
 }
 
+fn practice(tab: BrowserTab) -> Text { tab.texts(css(".practice")).join("") }
+
+fn has_gold_star(tab: BrowserTab) -> Bool { tab.count(css(".sticker.gold")) > 0 }
+
 fn open_from_pile(tab: BrowserTab, number: Int) {
   tab.click("Homework pile")
   tab.click(css(".sheets a:nth-child({number})"))
@@ -35,16 +41,21 @@ fn open_with(book: Str) -> BrowserTab {
 test "a better second try doesn't raise the score" {
   tab = open_tab("/")
   run_with_hints(tab, 3)
+  expect practice(tab) == ""
   tab.click("Mark it again")
+  expect practice(tab) == "This is practice. Your first score, 7/10, stands."
   run_with_hints(tab, 0)
   for way in ["at once", "after a reload", "from the pile"] {
     if way == "after a reload" { tab.reload() }
     if way == "from the pile" {
       open_from_pile(tab, 2)
+      expect practice(tab) == ""
       open_from_pile(tab, 1)
     }
 
     expect heading(tab) == "Marked and corrected" and score(tab) == "10/10"
+    expect practice(tab) == "This was practice, and you scored 10. Your first score, 7/10, stands."
+    expect tab.texts(css(".sticker text")) == ["10"] and not has_gold_star(tab)
     expect pile(tab) == ["7/10", "1 of 60 marked, with 0 gold stars."]
   }
 }
@@ -52,9 +63,11 @@ test "a better second try doesn't raise the score" {
 test "a worse second try doesn't lose a gold star" {
   tab = open_tab("/")
   run_with_hints(tab, 0)
+  expect has_gold_star(tab)
   tab.click("Mark it again")
   run_with_hints(tab, 1)
-  expect tab.texts(css(".sticker text")) == ["9"]
+  expect tab.texts(css(".sticker text")) == ["9"] and not has_gold_star(tab)
+  expect practice(tab) == "This was practice, and you scored 9. Your first score, 10/10, stands."
   expect pile(tab) == ["10/10", "1 of 60 marked, with 1 gold star."]
 }
 
@@ -63,6 +76,7 @@ test "a sheet that an earlier release had begun again keeps its score" {
     `{"entries":[{"sheet":{"pupil":"pip","number":1},"moves":["tick","tick"],"score":9}]}`
   )
   expect heading(tab) == "Does line 3 of 11 follow?"
+  expect practice(tab) == "This is practice. Your first score, 9/10, stands."
   tick(tab, 2)
   challenge_with(tab, "B2", 1)
   tab.click("Finish the grid")
@@ -86,6 +100,7 @@ test "practice is saved, and shared between tabs that take turns at it" {
   finish_the_grid(first)
   for tab in [first, second] {
     expect heading(tab) == "Marked and corrected" and score(tab) == "8/10"
+    expect practice(tab) == "This was practice, and you scored 8. Your first score, 9/10, stands."
     expect pile(tab)[0] == "9/10"
   }
 }
@@ -100,4 +115,27 @@ test "a stale score is corrected from the first try, and not from practice" {
   tab.store(:local, "mark-book", json.encode(book))
   tab.reload()
   expect score(tab) == "10/10" and pile(tab)[0] == "8/10"
+}
+
+test "the first score stands even while nothing can be saved" {
+  tab = open_tab("/")
+  tab.set_storage_full(true)
+  run_with_hints(tab, 1)
+  tab.click("Mark it again")
+  run_with_hints(tab, 0)
+  expect not has_gold_star(tab) and pile(tab)[0] == "9/10"
+}
+
+test "a tab that missed the first finish can't replace its score" {
+  (early, late) = (open_tab("/", browser: "other"), open_tab("/"))
+  run_with_hints(early, 2)
+  catch_the_slip(late)
+  press_each(late, "right 1 enter right 4 enter right right 1 enter right 2 enter")
+  press_each(late, "right 1 enter right 4 enter right 1")
+  late.store(:local, "mark-book", early.stored(:local, "mark-book"), is_heard: false)
+  late.click("Ink it in")
+  shown = late.screen()
+  expect not has_gold_star(late) and pile(late)[0] == "8/10"
+  late.reload()
+  expect late.screen() == shown
 }

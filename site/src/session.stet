@@ -13,6 +13,7 @@ live slot = storage.slot("mark-book", MarkBook {}, on.outside_change: catch_up()
 pub live saved = @slot.value
 pub var open_sheet = addressed_sheet() else @saved.latest_sheet()
 pub var open_desk = resumed(@open_sheet, @saved)
+pub live standing_score = @saved.entry(@open_sheet).standing_score(@open_desk.marking)
 
 fn resumed(sheet: Sheet, book: MarkBook) -> Desk {
   Desk(Marking.replayed(homework_for(sheet), book.entry(sheet).latest_moves()))
@@ -42,6 +43,8 @@ fn catch_up() {
 }
 
 pub fn act(action: Action) {
+  // A tab that was frozen may have missed a finish, and has to catch up before it moves.
+  @slot.read_again()
   moves_before = @open_desk.marking.moves.size
   @open_desk.act(action)
   if @open_desk.marking.moves.size != moves_before { save() }

@@ -2,6 +2,7 @@
 import ../rules/clue { Clue }
 import ../rules/homework { Homework }
 import ../rules/lists { have_same_items }
+import ../rules/marking { full_marks }
 import ../rules/slip { Slip }
 import ../rules/step { Step, max_cites }
 import ./attempt { Attempt }
@@ -34,6 +35,12 @@ pub fn guidance(desk: Desk) -> Text {
     :drafting(draft) => on_draft(draft)
     :finished => "Line {desk.line + 1} had {homework.slip.kind.label}. Now every number is earned."
   }
+}
+
+pub fn on_practice(desk: Desk, standing_score: Int) -> Text {
+  stands = "Your first score, {standing_score}/{full_marks}, stands."
+  if desk.stage is not :finished { return "This is practice. {stands}" }
+  "This was practice, and you scored {desk.marking.score()}. {stands}"
 }
 
 pub fn hint(desk: Desk) -> Text? {

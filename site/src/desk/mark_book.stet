@@ -11,6 +11,11 @@ pub Entry is Json
 
 pub fn Entry.latest_moves(self) -> List<Move> { @practice else @moves }
 
+// The score that stands if the latest try, which is `marking`, is practice, and otherwise none.
+pub fn Entry.standing_score(self, marking: Marking) -> Int? {
+  if @practice is none and marking.is_finished() { none } else { @score }
+}
+
 // The score that the first try's moves earn today, or the saved one if those moves are gone.
 pub fn Entry.earned_score(self, homework: Homework) -> Int? {
   first = Marking.replayed(homework, @moves)
@@ -39,6 +44,9 @@ pub fn MarkBook.record(edit self, sheet: Sheet, marking: Marking) {
     @entry(sheet).moves == marking.moves
       and @entry(sheet).score == if marking.is_finished() { some(marking.score()) } else { none }
   }
+
+  // A try is called practice exactly when the sheet already had a score.
+  claim @entry(sheet).standing_score(marking) == before.score
 
   // Whatever is played, on any sheet, every score stays, and so does the working that earned it.
   claim every scored: Sheet {

@@ -10,7 +10,7 @@ import ./lines { Lines }
 import ./note { Note }
 import ./portrait { Portrait }
 
-pub view Book(sheet: Sheet, desk: Desk, on.act: Action) {
+pub view Book(sheet: Sheet, desk: Desk, standing_score: Int?, on.act: Action) {
   <main class="book">
     <section class="leaf squared" aria-label="The puzzle">
       <dl class="label">
@@ -34,7 +34,7 @@ pub view Book(sheet: Sheet, desk: Desk, on.act: Action) {
     <section class="leaf ruled" aria-label="The marking">
       <Chatter pupil={sheet.pupil} remark={remark_on(desk)}/>
       <Lines desk={desk} on.act={on.act(value)}/>
-      <Note desk={desk} next_sheet={link_to(sheet.next())} on.act={on.act(value)}/>
+      <Note desk={desk} standing_score={standing_score} next_sheet={link_to(sheet.next())} on.act={on.act(value)}/>
     </section>
   </main>
 }

@@ -23,7 +23,8 @@ pub view Help(on.close) {
       </li>
     </ol>
     <p>
-      "You start with {full_marks} marks. A failed challenge, an unsound step or a hint costs one."
+      "You start with {full_marks} marks. A failed challenge, an unsound step or a hint costs one. "
+      "Your first score on a sheet stands, and any later try is practice."
     </p>
     <h3>"What to look for"</h3>
     <ul>

@@ -18,6 +18,7 @@ footer > :not(.primary, .red-pen) { border: 1px solid #b9ab6c; background: #fffd
 footer > :enabled:hover { filter: brightness(1.08); }
 .setback p[role="status"] { color: #a31d15; font-weight: 600; }
 
+.practice { color: var(--blue-pen); font-weight: 600; }
 .hint { display: flex; gap: 0.4rem; align-items: center; color: var(--print); font-weight: 600; }
 
 .chips { display: flex; flex-wrap: wrap; gap: 0.35rem; }

@@ -1,6 +1,6 @@
 // The sticky note that says what to do next, and has the buttons to do it.
 import icons { Icon }
-import ../desk/advice { guidance, heading, hint }
+import ../desk/advice { guidance, heading, hint, on_practice }
 import ../desk/attempt { Attempt }
 import ../desk/desk { Action, Desk }
 import ../desk/draft { Draft }
@@ -8,10 +8,12 @@ import ../rules/marking { Marking, full_marks }
 import ./keypad { Keypad }
 import ./tool { Tool }
 
-pub view Note(desk: Desk, next_sheet: Href, on.act: Action) {
+// There's a `standing_score` only during practice.
+pub view Note(desk: Desk, standing_score: Int?, next_sheet: Href, on.act: Action) {
   <section class="note" class.setback={desk.is_setback()} aria-label="Your move">
     <h2>{heading(desk)}</h2>
     <p role="status">{guidance(desk)}</p>
+    if standing_score is some(score) { <p class="practice">{on_practice(desk, score)}</p> }
     if hint(desk) is some(words) {
       <p class="hint" role="alert"><Icon name={icons.lightbulb}/>{words}</p>
     }
@@ -25,7 +27,7 @@ pub view Note(desk: Desk, next_sheet: Href, on.act: Action) {
         "The red numbers obey every clue that the line cites. No other clue counts."
       </p>
       :drafting(draft) => <Drafting desk={desk} draft={draft} on.act={on.act(value)}/>
-      :finished => <Report marking={desk.marking}/>
+      :finished => <Report marking={desk.marking} is_practice={standing_score is not none}/>
       else => {}
     }
     <footer>
@@ -108,7 +110,7 @@ view Drafting(desk: Desk, draft: Draft, on.act: Action) {
   <Keypad side={desk.side()} chosen={draft.digit} on.act={on.act(value)}/>
 }
 
-view Report(marking: Marking) {
+view Report(marking: Marking, is_practice: Bool) {
   <dl class="report">
     <div><dt>"Failed challenges"</dt><dd>"{marking.failed_challenges}"</dd></div>
     <div><dt>"Unsound steps"</dt><dd>"{marking.unsound_steps}"</dd></div>
@@ -116,7 +118,7 @@ view Report(marking: Marking) {
   </dl>
   <svg
     class="sticker"
-    class.gold={marking.score() == full_marks}
+    class.gold={marking.score() == full_marks and not is_practice}
     viewBox="-50 -50 100 100"
     role="img"
     aria-label="{marking.score()} out of {full_marks}"
