@@ -5,6 +5,7 @@ import ./desk/keys { commands_for }
 import ./session
 import ./views/book { Book }
 import ./views/help { Help }
+import ./views/loss { Loss }
 import ./views/pile { Pile }
 import ./views/tool { note_tab_press }
 
@@ -43,7 +44,13 @@ view Page() {
         <Icon name={icons.circle_help}/><span class="wide-only">"How to mark"</span>
       </button>
     </header>
-    <Book sheet={session.open_sheet} desk={session.open_desk} standing_score={session.standing_score} on.act={session.act(value)}/>
+    if session.shows_loss { <Loss on.dismiss={session.dismiss_loss()}/> }
+    <Book
+      sheet={session.open_sheet}
+      desk={session.open_desk}
+      standing_score={session.standing_score}
+      on.act={session.act(value)}
+    />
     if @shows_pile {
       <Pile book={session.saved} current={session.open_sheet} on.close={@shows_pile = false}/>
     }

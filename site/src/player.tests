@@ -1,5 +1,12 @@
 // What a player sees and does, for the page tests to share.
-import test_tabs { BrowserTab, css }
+import test_tabs { BrowserTab, css, open_blank_tab }
+
+pub fn open_with(book: Str) -> BrowserTab {
+  tab = open_blank_tab()
+  tab.store(:local, "mark-book", book)
+  tab.visit("/")
+  tab
+}
 
 pub fn square_at(cell: Str) -> Text { ".square[aria-label^='{cell},']" }
 

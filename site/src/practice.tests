@@ -1,9 +1,9 @@
 // A sheet's first score stands, and every later try is practice.
 import json
-import test_tabs { BrowserTab, css, open_blank_tab, open_tab }
+import test_tabs { BrowserTab, css, open_tab }
 import ./desk/mark_book { MarkBook }
 import ./player {
-  catch_the_slip, challenge_with, finish_the_grid, heading, press_each, score, tick,
+  catch_the_slip, challenge_with, finish_the_grid, heading, open_with, press_each, score, tick,
 }
 
 with test_tabs
@@ -29,13 +29,6 @@ fn has_gold_star(tab: BrowserTab) -> Bool { tab.count(css(".sticker.gold")) > 0 
 fn open_from_pile(tab: BrowserTab, number: Int) {
   tab.click("Homework pile")
   tab.click(css(".sheets a:nth-child({number})"))
-}
-
-fn open_with(book: Str) -> BrowserTab {
-  tab = open_blank_tab()
-  tab.store(:local, "mark-book", book)
-  tab.visit("/")
-  tab
 }
 
 test "a better second try doesn't raise the score" {

@@ -3,17 +3,21 @@ import router
 import storage
 import ./address { addressed_sheet, link_to }
 import ./desk/desk { Action, Desk }
-import ./desk/mark_book { MarkBook }
+import ./desk/mark_book { MarkBook, read_mark_book }
 import ./rules/author { homework_for }
 import ./rules/marking { Marking }
 import ./rules/sheet { Sheet }
 
-live slot = storage.slot("mark-book", MarkBook {}, on.outside_change: catch_up())
+live slot =
+  storage.slot("mark-book", MarkBook {}, from_text: read_mark_book, on.outside_change: catch_up())
 
 pub live saved = @slot.value
 pub var open_sheet = addressed_sheet() else @saved.latest_sheet()
 pub var open_desk = resumed(@open_sheet, @saved)
 pub live standing_score = @saved.entry(@open_sheet).standing_score(@open_desk.marking)
+
+// Whether the player is being told that the mark book couldn't be read.
+pub var shows_loss = false
 
 fn resumed(sheet: Sheet, book: MarkBook) -> Desk {
   Desk(Marking.replayed(homework_for(sheet), book.entry(sheet).latest_moves()))
@@ -31,6 +35,7 @@ task follow_address {
   // The pile shows the score that was saved, which may have counted moves that no longer do.
   (entry, homework) = (@saved.entry(wanted), @open_desk.marking.homework)
   if entry.score != entry.earned_score(homework) {
+    read_again()
     @slot.change(book => book.correct(wanted, homework))
   }
 }
@@ -42,9 +47,24 @@ fn catch_up() {
   if marking.moves != @open_desk.marking.moves { @open_desk = Desk(marking) }
 }
 
-pub fn act(action: Action) {
-  // A tab that was frozen may have missed a finish, and has to catch up before it moves.
+task watch_for_loss {
+  restart on @slot.is_unreadable
+
+  if @slot.is_unreadable { @shows_loss = true }
+}
+
+pub fn dismiss_loss() { @shows_loss = false }
+
+// A tab that was frozen may have missed a write, so this comes before each change. The change would
+// replace unreadable text before the task above could see it.
+fn read_again() {
+  was_unreadable = @slot.is_unreadable
   @slot.read_again()
+  if @slot.is_unreadable and not was_unreadable { @shows_loss = true }
+}
+
+pub fn act(action: Action) {
+  read_again()
   moves_before = @open_desk.marking.moves.size
   @open_desk.act(action)
   if @open_desk.marking.moves.size != moves_before { save() }

@@ -26,6 +26,14 @@ pub fn Entry.earned_score(self, homework: Homework) -> Int? {
 pub data MarkBook { entries: List<Entry> = [] }
 pub MarkBook is Json
 
+// Unknown fields are skipped, so an object whose "entries" has been damaged would pass for an empty
+// book.
+pub fn read_mark_book(text: Str) -> MarkBook? {
+  book = try json.try_decode<MarkBook>(text)
+  if not book.entries.is_empty() { return book }
+  json.decode_strict<MarkBook>(text) catch _ { return none }
+}
+
 pub fn MarkBook.entry(self, sheet: Sheet) -> Entry {
   claim result.sheet == sheet
   claim if @entries.any(entry => entry.sheet == sheet) {

@@ -34,7 +34,12 @@ pub view Book(sheet: Sheet, desk: Desk, standing_score: Int?, on.act: Action) {
     <section class="leaf ruled" aria-label="The marking">
       <Chatter pupil={sheet.pupil} remark={remark_on(desk)}/>
       <Lines desk={desk} on.act={on.act(value)}/>
-      <Note desk={desk} standing_score={standing_score} next_sheet={link_to(sheet.next())} on.act={on.act(value)}/>
+      <Note
+        desk={desk}
+        standing_score={standing_score}
+        next_sheet={link_to(sheet.next())}
+        on.act={on.act(value)}
+      />
     </section>
   </main>
 }
