@@ -26,12 +26,15 @@ pub fn Entry.earned_score(self, homework: Homework) -> Int? {
 pub data MarkBook { entries: List<Entry> = [] }
 pub MarkBook is Json
 
-// Unknown fields are skipped, so an object whose "entries" has been damaged would pass for an empty
+// A MarkBook's `entries` has a default, so any object that lacked them would pass for an empty
 // book.
+data Listing { entries: List<Entry> }
+Listing is Json
+
 pub fn read_mark_book(text: Str) -> MarkBook? {
   book = try json.try_decode<MarkBook>(text)
-  if not book.entries.is_empty() { return book }
-  json.decode_strict<MarkBook>(text) catch _ { return none }
+  if book.entries.is_empty() and json.try_decode<Listing>(text) is none { return none }
+  book
 }
 
 pub fn MarkBook.entry(self, sheet: Sheet) -> Entry {
