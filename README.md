@@ -8,7 +8,7 @@ A pupil has solved a number grid, and written a reason for every number. One rea
 
 Each row and column has every number once, a sign points at the smaller number, and a dot joins numbers that are one apart. Pip (4×4), Marnie (5×5) and Otto (6×6) have 60 sheets each, with five kinds of slip. A sheet is the same for everyone and has its own address, so a club can compare scores. Your marking is saved in the browser. "How to mark", on the page, lists the keys.
 
-It's written in Stet, whose pages are experimental. It has been tried only in Chromium.
+It's written in Stet, whose pages are experimental. It has been tried only in Chromium, and with no screen reader.
 
     stet run --watch    # serves the page, and needs Node 22.15 or later
     stet test
@@ -27,7 +27,7 @@ The brief leaves these open, and this is how they're settled:
 - You start with 10 marks. A failed challenge, an unsound step or a hint costs one, down to 0. Repeating the same one costs nothing more, in whatever order its marks are made or its clues cited. Ticks are never judged, and marks that leave the answer possible cost nothing.
 - **The first score stands.** The pile, its gold stars and its tally show only each sheet's first finish, and nothing on a later try changes that, in any tab. If it isn't what the working that earned it now gives, it's corrected when the sheet is opened.
 - Every later try is practice, which starts from 10 and is judged, saved and resumed like the first. The page says so, gives the score that stands, and awards no gold star. In a mark book from before there was practice, the score that's there counts as the first.
-- **Enter hands in** a challenge or a step after a click on a blank, a number, a clue or Hint, and does nothing if it isn't ready. After a click on Hint it never buys a hint. It presses a control that you've moved to with Tab.
+- **Enter hands in** a challenge or a step after a click on a blank, a number, a clue or Hint, or while no control has the focus, and does nothing if it isn't ready. After a click on Hint it never buys a hint. It presses a control that you've moved to with Tab.
 - **Pencil work isn't saved.** Marks or a step that haven't been handed in are dropped by a reload, by opening another sheet, by a move on the same sheet in another tab, or, for a step, by picking another cell.
 - **A mark book that can't be read** is never replaced without a word. The page says that it has started a new one, until you dismiss that or leave. The old text stays in the browser, under "mark-book.unread".
 
@@ -41,11 +41,12 @@ The brief leaves these open, and this is how they're settled:
 - **You can't get stuck.** Once the slip is caught, and until the grid is full, a hint sets up a step that needs only the right number, in whatever order you've worked.
 - **The score** is as the rules above give it. No action costs more than one mark, only handing something in or taking a hint costs any, and none comes back unless you begin a finished sheet again. When a mistake costs a mark, the desk has the reason ready to show.
 - **The board is given** the right number for each cell, the cited clues to highlight, and just the blanks that you may pick. While there's room, it's given every clue to cite.
-- **The mark book** keeps a sheet's moves and its last finished score, and recording one sheet leaves the others alone.
+- **The mark book** keeps a sheet's latest moves, and the score of its first finish. Recording a try never changes a score that's there, or the working that earned it, and leaves the other sheets alone. The try that's just been recorded counts as practice exactly when its sheet already had a score.
+- **A corrected score** is what the first try's saved moves earn. If they aren't a finished game, the score stays. Correcting it when a sheet is opened is only tested.
 
 Where the proofs stop:
 
-- They begin at `Desk.act`, and end at `scene_of` and `MarkBook.record`. None covers a view, session.stet or the browser's storage.
+- They begin at `Desk.act`, and end at `scene_of`, `MarkBook.record` and `MarkBook.correct`. None covers a view, session.stet or the browser's storage.
 - They're about calls that return, so they don't rule out a panic or a slow search.
 - They rest on short definitions, such as those of a grid, a row and a column, and on the `spec fn`s, above all `obeys`, `keeps` and `is_counterexample`. So the search is also tested against a brute-force model with its own version of the puzzle's rules, and the score against a plain tally of random games.
 
@@ -56,7 +57,7 @@ Where the proofs stop:
 - The pupil's words. On all 180 sheets, each number that a sound line rules out really is impossible, and together they leave just its answer. The sentences are tested by examples.
 - That the slip isn't given away: by the pupil's chatter or the note on all 180 sheets, and by how the lines are drawn on one.
 - That replaying the saved moves gives the same marking, on random games.
-- Everything on the page: that the board draws what it's given, in the right ink, that clicks and keys reach the desk, that holding Enter presses just once, saving, the pile's scores, addresses, and two tabs at once. One sheet of each pupil's is played to the end. The handwritten numerals are tested to differ, but not to look like their numbers.
+- Everything on the page: that the board draws what it's given, in the right ink, that clicks and keys reach the desk, what Enter does after a click or Tab, that holding it presses just once, saving, the pile's scores, what's said of practice and of an unreadable mark book, addresses, and two tabs at once. One sheet of each pupil's is played to the end. The handwritten numerals are tested to differ, but not to look like their numbers.
 
 ## The code
 
@@ -70,6 +71,6 @@ Where the proofs stop:
 It uses Stet's look, icons, dialog, tabs and shortcuts. It leaves out these parts:
 
 - extra/data_table, since the board has signs between its cells and isn't rows of records.
-- Toasts and tooltips, since a verdict has to stay in view while you study it, on a phone too.
+- Toasts and tooltips, since a verdict has to stay in view while you study it, on a phone too. A toast about an unreadable mark book would cover the board or the note's buttons until it was dismissed.
 - extra/undo, since only sound steps are ever written.
 - The shortcuts' help sheet, which gives each key a row of its own. The help groups them instead.
