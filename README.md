@@ -6,7 +6,7 @@ A pupil has solved a number grid, and written a reason for every number. One rea
 2. **Challenge** the slip, and mark the possibility that it missed.
 3. **Finish** the grid from there, citing clues of your own. If a step of yours doesn't follow, you're shown the counterexample.
 
-Each row and column has every number once, a sign points at the smaller number, and a dot joins numbers that are one apart. Pip (4×4), Marnie (5×5) and Otto (6×6) have 60 sheets each, with five kinds of slip. A sheet is the same for everyone and has its own address, so a club can compare scores. Your marking is saved in the browser. "How to mark", on the page, lists the keys.
+Each row and column has every number once, a sign points at the smaller number, and a dot joins numbers that are one apart. Pip (4×4), Marnie (5×5) and Otto (6×6) have 60 sheets each, with five kinds of slip. Vera (5×5) has 60 more, with longer arguments and three more kinds. A sheet is the same for everyone and has its own address, so a club can compare scores. Your marking is saved in the browser. "How to mark", on the page, lists the keys.
 
 It's written in Stet, whose pages are experimental. It has been tried only in Chromium, and with no screen reader.
 
@@ -30,6 +30,24 @@ The brief leaves these open, and this is how they're settled:
 - **Enter hands in** a challenge or a step after a click on a blank, a number, a clue or Hint, or while no control has the focus, and does nothing if it isn't ready. After a click on Hint it never buys a hint. It presses a control that you've moved to with Tab.
 - **Pencil work isn't saved.** Marks or a step that haven't been handed in are dropped by a reload, by opening another sheet, by a move on the same sheet in another tab, or, for a step, by picking another cell.
 - **A mark book that can't be read** is never replaced without a word. The page says that it has started a new one, until you dismiss that or leave. The old text stays in the browser, under "mark-book.unread".
+
+### Vera
+
+Besides the others' reasons, she writes **long lines**. One has at most six sentences, and cites just the clues that they name, five at most. Each form has a slip that's worded just like it.
+
+| Form | The argument | Its slip |
+|-|-|-|
+| Supposing | A blank is one of two numbers. Supposing one of them forces a number into another blank, where it clashes. | An unforced step: the other blank could be something else. |
+| Cases | A blank is one of two or three numbers, and each gives the same number for another blank. | A missed case: the first blank could be a number that isn't listed. |
+| A pair | Two blanks in a row or column can only be the same two numbers, which settles a third blank there. | A false pair: one of the two could be a third number. |
+
+- A sentence is **true** if it follows from the clues that it names, the grid, and the sentences before it. What's supposed holds only within its own case.
+- In a long line that follows, every sentence is true. In a long slip exactly one is false, and the line has a counterexample. The verdict says which sentence, and why. A line with a false sentence and no counterexample is on no sheet.
+- **Her sheets** have signs, dots and at least 18 blanks, open within a second, and don't change. Each new slip is on 12, and is sometimes right and sometimes wrong. The other five kinds have at least four each.
+- A sound long line comes before every slip. Counting up to and including the slips, at most a third of each form's lines are slips. The slip is on line 5 or earlier on at least 10 sheets, and on line 10 or later on at least 15.
+- From where you take over, no grid of hers can be finished by citing only each blank's own row and column.
+- **Thinking it through.** You can step through a long line's sentences, with its buttons or the up and down arrows. The board then highlights just the clues that the sentence names, takes the line's answer off, and pencils in what's been supposed or derived. A case's pencil is rubbed out when the case ends.
+- That's free and unsaved, and the same on the slip as on any long line. Challenging, ticking or leaving the line clears it. Its pencil is never judged, as a mark or as a number on the grid.
 
 ## What's proved
 
