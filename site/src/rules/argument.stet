@@ -2,9 +2,11 @@
 import ./clue { Clue, House, houses_of }
 import ./fact { Fact, Order, digits_left, essential, facts_about, house_fact }
 import ./grid { Cell, Digit, Grid }
-import ./step { Step }
+import ./long { Form }
+import ./sentence { Sentence }
+import ./step { Step, max_cites }
 
-// A reason that cites more than this is too long to be fun to check.
+// A short reason that cites more than this is too long to be fun to check.
 const most_cites = 4
 
 // Whether an "if" leads from the clue to the answer, as it should, or from the answer to the clue.
@@ -18,6 +20,7 @@ pub type Reason =
   | pair(house: House, partner: Digit, order: Order, neighbor: Cell)
   // The facts leave the digit and one rival, and an "if" about `decider` picks between them.
   | implication(facts: List<Fact>, rival: Digit, decider: Fact, direction: Direction)
+  | long(Form, List<Sentence>)
 
 pub data Argument { step: Step, reason: Reason }
 
@@ -34,10 +37,20 @@ fn Reason.mentions(self, cell: Cell) -> List<Clue> {
     :pair(house, _, :less, neighbor) => [:house(house), :sign(cell, neighbor)]
     :pair(house, _, :greater, neighbor) => [:house(house), :sign(neighbor, cell)]
     :implication(facts, _, decider, _) => facts.flat_map(fact => fact.cites) + decider.cites
+    :long(_, sentences) => sentences.flat_map(sentence => sentence.names)
   }
 }
 
-pub fn Argument.is_short(self) -> Bool { @step.cites.size <= most_cites }
+pub fn Argument.is_long(self) -> Bool { @reason is :long(_, _) }
+
+// A short line has none, since its words aren't judged one sentence at a time.
+pub fn Argument.long_sentences(self) -> List<Sentence> {
+  if @reason is :long(_, sentences) { sentences } else { [] }
+}
+
+pub fn Argument.cites_few_enough(self) -> Bool {
+  @step.cites.size <= if @is_long() { max_cites } else { most_cites }
+}
 
 pub fn sound_arguments(grid: Grid, links: [Clue], cell: Cell) -> List<Argument> {
   // Nobody would argue the long way round for a house's last blank.
@@ -61,7 +74,7 @@ pub fn sound_arguments(grid: Grid, links: [Clue], cell: Cell) -> List<Argument> 
     }
   }
 
-  found.filter(argument => argument.is_short())
+  found.filter(argument => argument.cites_few_enough())
 }
 
 pub fn last_in_house(grid: Grid, cell: Cell) -> Argument? {

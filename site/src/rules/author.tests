@@ -11,7 +11,7 @@ fn facts_of(reason: Reason) -> List<Fact> {
   match reason {
     :only_number(facts) | :only_place(_, facts) => facts
     :implication(facts, _, decider, _) => facts + [decider]
-    :pair(_, _, _, _) => []
+    :pair(_, _, _, _) | :long(_, _) => []
   }
 }
 
@@ -40,6 +40,8 @@ fn leaves_no_gap(grid: Grid, argument: Argument) -> Bool {
     :implication(facts, rival, decider, direction) => direction == :forward
       and survivors(grid, facts, cell) == [digit, rival].sorted()
       and survivors(grid, facts + [decider], cell) == [digit]
+    :long(_, long) =>
+      long.last() is some(last) and (last.supposed, last.cell, last.digits) == (none, cell, [digit])
   }
 }
 

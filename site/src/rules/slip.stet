@@ -40,7 +40,7 @@ pub fn possible_slips(grid: Grid, links: [Clue], cell: Cell) -> List<Slip> {
 // A slip has to be plausible at a glance, and the possibility that it missed has to refute it.
 pub fn Slip.is_fair(self, grid: Grid, clues: [Clue]) -> Bool {
   step = @argument.step
-  @argument.is_short()
+  @argument.cites_few_enough()
     and fits(grid, clues, step.cell, step.digit)
     and suppose(grid, step.cites, step.cell, step.digit) is not none
     and judge(grid.with_digit(@missed.cell, @missed.digit), step) is :upheld(_)

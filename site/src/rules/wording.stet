@@ -1,9 +1,10 @@
 // Puts an argument into a pupil's words. Slips go through the same code, so their style can't give
 // them away.
 import ./argument { Argument, Direction }
-import ./clue { House }
+import ./clue { Clue, House }
 import ./fact { Fact, Ground }
 import ./grid { Cell, Digit }
+import ./sentence { Sentence }
 
 pub fn sentences(argument: Argument) -> List<Text> {
   (cell, digit) = (argument.step.cell.label(), argument.step.digit)
@@ -20,6 +21,49 @@ pub fn sentences(argument: Argument) -> List<Text> {
       conditional(decider, digit, direction),
       "{witness(decider)} it is, so it's {digit}.",
     ]
+    :long(_, long) => long.map(sentence => in_words(sentence, argument.step.cites))
+  }
+}
+
+fn in_words(sentence: Sentence, cites: [Clue]) -> Text {
+  (cell, digits) = (sentence.cell.label(), listed(sentence.digits, "or"))
+  names = named(sentence.names, cites)
+  leave = if sentence.names.size == 1 { "leaves" } else { "leave" }
+  match sentence.role {
+    :listing => "{capitalized(names)} {leave} {digits} for {cell}."
+    :supposing => "Suppose it's {digits}."
+    :forcing => "Then {names} {leave} only {digits} for {cell}."
+    :clashing(forced, :taken(_)) => "But {names} has a {forced}."
+    :clashing(_, ground) => "But {names} says {cell} is {relation(ground)}."
+    :rejecting => "So {cell} is {digits}."
+    :trying_case => {
+      case = sentence.supposed else panic("a case supposes something")
+      "If it's {case.digit}, {names} {leave} only {digits} for {cell}."
+    }
+    :closing_cases(2) => "Either way, {cell} is {digits}."
+    :closing_cases(_) => "In every case, {cell} is {digits}."
+    :using_up(_, pair) => "Those two use up {names}'s {listed(pair, "and")}."
+    :settling => "So {names} {leave} only {digits} for {cell}."
+  }
+}
+
+// A line that cites just one sign, or one dot, needn't say which.
+pub fn named(clues: [Clue], cites: [Clue]) -> Text {
+  names = clues.map(clue => match clue {
+    :sign(_, _) if cites.count(cited => cited is :sign(_, _)) == 1 => "the sign"
+    :dot(_, _) if cites.count(cited => cited is :dot(_, _)) == 1 => "the dot"
+    else => full_name(clue)
+  })
+
+  joined(names, "and")
+}
+
+// A sign is named by where it stands, since spelling it out would give a misreading away.
+pub fn full_name(clue: Clue) -> Text {
+  match clue {
+    :house(house) => house.label()
+    :sign(a, b) => "the {[a.label(), b.label()].sorted().join("–")} sign"
+    :dot(a, b) => "the {a.label()}–{b.label()} dot"
   }
 }
 
@@ -78,14 +122,16 @@ fn square(cell: Cell, digit: Digit?) -> Text {
   if digit is some(known) { "the {known} in {cell.label()}" } else { cell.label() }
 }
 
-fn title(house: House) -> Text {
-  label = house.label()
-  label[..1].upper_ascii() + label[1..]
-}
+fn title(house: House) -> Text { capitalized(house.label()) }
+
+fn capitalized(words: Str) -> Text { words[..1].upper_ascii() + words[1..] }
 
 // Writes a list such as "1, 2 or 4".
 pub fn listed(digits: [Digit], conjunction: Str) -> Text {
-  words = digits.map(digit => "{digit}")
+  joined(digits.map(digit => "{digit}"), conjunction)
+}
+
+fn joined(words: [Text], conjunction: Str) -> Text {
   last = words.size - 1
   if last < 1 { words.join("") } else { "{words[..last].join(", ")} {conjunction} {words[last]}" }
 }

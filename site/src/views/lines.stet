@@ -1,7 +1,7 @@
 // The written working, on ruled paper.
 import ../desk/desk { Action, Desk }
 import ../rules/step { Step }
-import ../rules/wording { sentences }
+import ../rules/wording { full_name, sentences }
 import ./pen { Cross, Tick }
 
 pub view Lines(desk: Desk, on.act: Action) {
@@ -67,16 +67,7 @@ view PlayersLine(step: Step, is_current: Bool) {
 
 fn placement(step: Step) -> Text { "{step.cell.label()} = {step.digit}" }
 
-// A sign is named by where it stands, since spelling it out would give a misreading away.
-fn citation(step: Step) -> Text {
-  names = step.cites.map(clue => match clue {
-    :house(house) => house.label()
-    :sign(a, b) => "the {[a.label(), b.label()].sorted().join("–")} sign"
-    :dot(a, b) => "the {a.label()}–{b.label()} dot"
-  })
-
-  names.join(", ")
-}
+fn citation(step: Step) -> Text { step.cites.map(full_name).join(", ") }
 
 // A line that hasn't been reached is a scribble, so that it gives no answers away.
 view UnreadLine(line: Int) {
