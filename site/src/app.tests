@@ -91,7 +91,7 @@ test "holding Enter does no more than pressing it, on any control and at any sta
 test "keys don't reach the book while the help is open" {
   tab = open_tab("/")
   tab.click("How to mark")
-  expect tab.count(css(".kind")) == 5
+  expect tab.count(css(".kind")) == 8
   press_each(tab, "right right escape right")
   expect heading(tab) == "Does line 2 of 11 follow?"
 }

@@ -3,8 +3,8 @@ import ../rules/clue { Clue }
 import ../rules/homework { Homework }
 import ../rules/lists { have_same_items }
 import ../rules/marking { full_marks }
-import ../rules/slip { Slip }
 import ../rules/step { Step, max_cites }
+import ../rules/wording { named }
 import ./attempt { Attempt }
 import ./desk { Desk }
 import ./draft { Draft }
@@ -30,7 +30,7 @@ pub fn guidance(desk: Desk) -> Text {
       "Use only the highlighted clues and the numbers already there. One line doesn't follow, "
         + "though its answer may be right."
     :challenging(attempt) => on_attempt(attempt, desk.step())
-    :caught(_) => "{diagnosis(homework.slip)} {luck(homework)}"
+    :caught(_) => "{diagnosis(homework)} {luck(homework)}"
     :choosing => "Pick any blank that you can prove. Your steps have to follow, too."
     :drafting(draft) => on_draft(draft)
     :finished => "Line {desk.line + 1} had {homework.slip.kind.label}. Now every number is earned."
@@ -100,7 +100,8 @@ fn breach(clue: Clue) -> Text {
   }
 }
 
-fn diagnosis(slip: Slip) -> Text {
+fn diagnosis(homework: Homework) -> Text {
+  slip = homework.slip
   (cell, missed) = (slip.missed.cell.label(), slip.missed.digit)
   match slip.kind {
     :overlooked_number => "Nothing cited stops {cell} from being {missed}."
@@ -110,7 +111,20 @@ fn diagnosis(slip: Slip) -> Text {
         + "but so could a {missed}."
     :misread_sign => "The sign points the other way, so {cell} could be {missed}."
     :imagined_number => "The {missed} that's meant to block {cell} isn't there."
+    :unforced_step | :missed_case | :false_pair => false_sentence(homework)
   }
+}
+
+fn false_sentence(homework: Homework) -> Text {
+  flaw = homework.flaw else panic("a long slip has a false sentence")
+  argument = homework.working.lines[homework.slip_at]
+  sentence = argument.long_sentences()[flaw.at]
+  other = flaw.exception.at(sentence.cell) else panic("an exception fills the sentence's cell")
+  ordinal = ["first", "second", "third", "fourth", "fifth", "sixth"][flaw.at]
+  case = sentence.supposed.map(mark => "with a {mark.digit} in {mark.cell.label()}, ") else ""
+  leave = if sentence.names.size == 1 { "leaves" } else { "leave" }
+  "The {ordinal} sentence fails: {case}{named(sentence.names, argument.step.cites)} also {leave} "
+    + "{other} for {sentence.cell.label()}."
 }
 
 fn luck(homework: Homework) -> Str {

@@ -7,7 +7,7 @@ import ./homework { Answer, Homework }
 import ./puzzle { Puzzle, draw_puzzle, shuffled }
 import ./search { fits, suppose }
 import ./sheet { Pupil, Sheet }
-import ./slip { Kind, Slip, possible_slips }
+import ./slip { Kind, Slip, possible_slips, short_kinds }
 import ./working { Working }
 
 // The slip is never among the last lines, where it would stand out.
@@ -25,13 +25,13 @@ pub fn homework_for(sheet: Sheet) -> Homework {
   }
 }
 
-// Each run of five sheets has every kind of slip, and has them spread from early to late.
-const run_size = Kind.all.size
+// Each run of five sheets has every short kind of slip, and has them spread from early to late.
+const run_size = short_kinds.size
 
 fn plan_for(edit rng: Rng, sheet: Sheet) -> Plan {
   span = sheet.pupil.blanks / 2 - 1
   Plan {
-    kind: Kind.all[dealt(sheet, seed: 0)],
+    kind: short_kinds[dealt(sheet, seed: 0)],
     is_lucky: rng.below(3) > 0,
     earliest_line: 2 + (dealt(sheet, seed: 200) * span + rng.below(span)) / run_size,
   }

@@ -86,10 +86,11 @@ test "every puzzle has all of its rows and columns, and signs and dots that can 
   }
 }
 
-test "a pupil's first five sheets have every kind of slip, and both lucky and wrong answers" {
+test "a pupil's first five sheets have every short kind of slip, and both lucky and wrong answers" {
   pupil = each(Pupil.pip, Pupil.marnie, Pupil.otto)
   pile = List.filled_by(5, i => homework_for(Sheet { pupil, number: i + 1 }))
-  expect Kind.all.all(kind => pile.any(homework => homework.slip.kind == kind))
+  expect short_kinds.size == 5
+  expect short_kinds.all(kind => pile.any(homework => homework.slip.kind == kind))
   expect 0 < pile.count(homework => homework.is_lucky()) < 5
 }
 

@@ -3,6 +3,7 @@
 import ./clue { Clue, obeying_fills_a_clue }
 import ./grid { Cell, Grid }
 import ./search { complete, is_blank_under, is_completion, keeps, solves }
+import ./sentence { Flaw, is_exception, is_true }
 import ./slip { Slip }
 import ./step { follows, is_counterexample }
 import ./working { Working }
@@ -27,6 +28,8 @@ pub type Homework {
   pub readonly working: Working,
   pub readonly slip_at: Int,
   pub readonly slip: Slip,
+  // The false sentence, if the slip is a long line.
+  pub readonly flaw: Flaw?,
   // This takes over from just before the slip.
   pub readonly answer: Answer,
 }
@@ -37,18 +40,39 @@ pub type Homework {
   claim any filling: Grid {
     is_counterexample(filling, @working.before(@slip_at), @working.step(@slip_at))
   }
+  // A long slip has exactly one false sentence, and no other line has any.
+  claim every i in 0..@working.lines.size {
+    every at in 0..@working.sentences(i).size {
+      (i == @slip_at and @flaw?.at == at) or is_true(@working.before(i), @working.sentences(i), at)
+    }
+  }
+  claim if @flaw is some(flaw) {
+    0 <= flaw.at < @working.sentences(@slip_at).size
+      and is_exception(
+        flaw.exception,
+        @working.before(@slip_at),
+        @working.sentences(@slip_at),
+        flaw.at,
+      )
+  } else {
+    not @working.lines[@slip_at].is_long()
+  }
   claim @working.cites_fairly(@answer.clues)
   claim @answer.working.before(0) == @working.before(@slip_at)
 
 pub fn Homework.checked(working: Working, slip: Slip, answer: Answer) -> Homework? {
   slip_at = try working.lines.find(slip.argument)
   for i in 0..working.lines.size {
-    if i != slip_at and not working.is_sound_at(i) { return none }
+    if i == slip_at { continue }
+    if not working.is_sound_at(i) or not working.flaws_at(i).is_empty() { return none }
   }
+
+  flaws = working.flaws_at(slip_at)
+  if working.lines[slip_at].is_long() and flaws.size != 1 { return none }
 
   if working.is_sound_at(slip_at) or not working.cites_fairly(answer.clues) { return none }
   if answer.working.before(0) != working.before(slip_at) { return none }
-  Homework { working, slip_at, slip, answer }
+  Homework { working, slip_at, slip, flaw: flaws.first(), answer }
 }
 
 pub fn Homework.printed(self) -> read Grid { @working.before(0) }

@@ -4,15 +4,21 @@ import ./challenge { judge }
 import ./clue { Clue, House, houses_of }
 import ./fact { Fact, digits_left, essential, facts_about, house_fact, order_fact }
 import ./grid { Cell, Digit, Grid, Mark }
+import ./long { Form }
 import ./search { fits, suppose }
 
-pub table Kind         | label: Str {
-  overlooked_number    | "an overlooked number"
-  overlooked_place     | "an overlooked place"
-  reversed_implication | "a reversed implication"
-  misread_sign         | "a misread sign"
-  imagined_number      | "an imagined number"
+pub table Kind         | label: Str               | form: Form? {
+  overlooked_number    | "an overlooked number"   | none
+  overlooked_place     | "an overlooked place"    | none
+  reversed_implication | "a reversed implication" | none
+  misread_sign         | "a misread sign"         | none
+  imagined_number      | "an imagined number"     | none
+  unforced_step        | "an unforced step"       | :supposing
+  missed_case          | "a missed case"          | :cases
+  false_pair           | "a false pair"           | :pair
 }
+
+pub const short_kinds = Kind.all.filter(kind => kind.form is none)
 
 // `missed` is one possibility that the pupil didn't see. There may be others.
 pub data Slip { kind: Kind, argument: Argument, missed: Mark }
@@ -93,7 +99,7 @@ fn distorted(grid: Grid, fact: Fact, rival: Digit) -> (Kind, Fact)? {
   }
 }
 
-fn imagining(fact: Fact, digit: Digit) -> Fact {
+pub fn imagining(fact: Fact, digit: Digit) -> Fact {
   Fact { ..fact, rules_out: (fact.rules_out + [digit]).sorted() }
 }
 

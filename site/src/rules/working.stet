@@ -3,6 +3,7 @@ import ./argument { Argument }
 import ./clue { Clue }
 import ./grid { Cell, Grid }
 import ./search { keeps }
+import ./sentence { Flaw, Sentence, flaws_in }
 import ./step { Step, find_counterexample }
 
 pub spec fn is_written_in(before: Grid, step: Step, after: Grid) -> Bool {
@@ -27,6 +28,8 @@ pub fn Working.new(start: Grid) -> Working { Working { lines: [], grids: [start]
 
 pub fn Working.step(self, line: Int) -> read Step { @lines[line].step }
 
+pub fn Working.sentences(self, line: Int) -> List<Sentence> { @lines[line].long_sentences() }
+
 pub fn Working.before(self, line: Int) -> read Grid { @grids[line] }
 
 pub fn Working.end(self) -> read Grid { @grids[@lines.size] }
@@ -42,6 +45,8 @@ pub fn Working.add(edit self, argument: Argument) {
 pub fn Working.is_sound_at(self, line: Int) -> Bool {
   find_counterexample(@before(line), @step(line)) is none
 }
+
+pub fn Working.flaws_at(self, line: Int) -> List<Flaw> { flaws_in(@before(line), @sentences(line)) }
 
 pub fn Working.cites_fairly(self, clues: [Clue]) -> Bool {
   claim result == every i in 0..@lines.size { @step(i).cites_fairly(clues) }

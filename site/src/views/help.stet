@@ -42,6 +42,9 @@ table example(kind: Kind) -> Str {
   :reversed_implication => "“a 4 would fit the sign, so it's a 4”."
   :misread_sign         => "“greater”, where the grid says less."
   :imagined_number      => "“column C has one”, when it hasn't."
+  :unforced_step        => "“suppose it's 3, then B1 is 4”, when B1 could be 5 too."
+  :missed_case          => "“it's 1 or 3, and either way…”, when it could also be 4."
+  :false_pair           => "“those two use up 2 and 3”, when one of them could be 1."
 }
 
 view Keys() {
