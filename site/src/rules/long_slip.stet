@@ -6,8 +6,10 @@ import ./grid { Cell, Digit, Grid, Mark }
 import ./long {
   Form, by_cases, by_pair, by_supposing, choices, listing, listings_of, plain_facts, suppositions,
 }
+import ./search { suppose }
 import ./sentence { Sentence }
 import ./slip { Slip, imagining }
+import ./step { Step, find_counterexample }
 
 pub fn long_slips(grid: Grid, links: [Clue], form: Form) -> List<Slip> {
   match form {
@@ -29,6 +31,15 @@ fn misreadings(grid: Grid, cell: Cell, facts: [Fact]) -> List<(Sentence, Digit)>
   }
 
   found
+}
+
+// The number that was left out may still allow the line's answer. Then it takes another number in
+// the line's own cell to catch the slip.
+fn telling_mark(grid: Grid, step: Step, left_out: Mark) -> Mark {
+  marked = grid.with_digit(left_out.cell, left_out.digit)
+  if suppose(marked, step.cites, step.cell, step.digit) is none { return left_out }
+  digit = find_counterexample(marked, step)?.at(step.cell) else return left_out
+  Mark { cell: step.cell, digit }
 }
 
 fn unforced_steps(grid: Grid, links: [Clue]) -> List<Slip> {
@@ -53,7 +64,8 @@ fn missed_cases(grid: Grid, links: [Clue]) -> List<Slip> {
   for cell in grid.blanks() {
     for (opening, digit) in misreadings(grid, cell, plain_facts(grid, links, cell)) {
       for argument in take by_cases(grid, links, opening) {
-        slips.push(Slip { kind: :missed_case, argument, missed: Mark { cell, digit } })
+        missed = telling_mark(grid, argument.step, Mark { cell, digit })
+        slips.push(Slip { kind: :missed_case, argument, missed })
       }
     }
   }
@@ -71,7 +83,8 @@ fn false_pairs(grid: Grid, links: [Clue]) -> List<Slip> {
       })
 
       for argument in take arguments {
-        slips.push(Slip { kind: :false_pair, argument, missed: Mark { cell, digit } })
+        missed = telling_mark(grid, argument.step, Mark { cell, digit })
+        slips.push(Slip { kind: :false_pair, argument, missed })
       }
     }
   }

@@ -48,3 +48,12 @@ test "a false pair" {
   expect catches(position, line, "B1", 1)
   expect catches(position, line, "C1", 2) and catches(position, line, "C1", 3)
 }
+
+// A1 could be 5 too, and then B1 could be 1 or 4.
+test "if the missed case still allows the answer, the hint's mark is in the line's own cell" {
+  (grid, links) = (grid_of("..... 1.... 42... .3... .5..."), [less("B1", "A1")])
+  slips = long_slips(grid, links, :cases).filter(slip => slip.is_fair(grid, links))
+  expect slips.any(
+    slip => slip.argument.step.digit == 1 and slip.missed == Mark { cell: at("B1"), digit: 4 }
+  )
+}
