@@ -5,7 +5,7 @@ import ../rules/step { find_counterexample }
 
 // A proof would say nothing if no real sheet met its conditions.
 test "on every sheet, a whole counterexample can be marked and the grid taken up from there" {
-  pupil = each(Pupil.pip, Pupil.marnie, Pupil.otto)
+  pupil = each(Pupil.pip, Pupil.marnie, Pupil.otto, Pupil.vera)
   homework = homework_for(Sheet { pupil, number: each(1..=sheets_per_pupil) })
   (line, grid) = (homework.slip_at, homework.working.before(homework.slip_at))
   whole = find_counterexample(grid, homework.working.step(line)) else panic("a slip has one")

@@ -17,7 +17,7 @@ fn commentary(sheet: Sheet) -> List<(Remark, Text, Text?, Remark)> {
 
 test "what's said around a line is the same on every sheet, so it can't give the slip away" {
   sheet = Sheet {
-    pupil: each(Pupil.pip, Pupil.marnie, Pupil.otto),
+    pupil: each(Pupil.pip, Pupil.marnie, Pupil.otto, Pupil.vera),
     number: each(1..=sheets_per_pupil),
   }
 

@@ -8,6 +8,7 @@ import ./puzzle { Puzzle, draw_puzzle, shuffled }
 import ./search { fits, suppose }
 import ./sheet { Pupil, Sheet }
 import ./slip { Kind, Slip, possible_slips, short_kinds }
+import ./vera { is_up_to_standard, long_choice, subtle_slips, veras_homework }
 import ./working { Working }
 
 // The slip is never among the last lines, where it would stand out.
@@ -15,9 +16,10 @@ const lines_after_slip = 3
 
 // This is settled before any draft, or the slips that are easiest to plant would crowd out the
 // rest.
-data Plan { kind: Kind, is_lucky: Bool, earliest_line: Int }
+pub data Plan { kind: Kind, is_lucky: Bool, earliest_line: Int }
 
 pub fn homework_for(sheet: Sheet) -> Homework {
+  if sheet.pupil == :vera { return veras_homework(sheet.number) }
   var rng = random.stream(sheet.number, Int(sheet.pupil))
   plan = plan_for(edit rng, sheet)
   loop {
@@ -44,29 +46,43 @@ fn dealt(sheet: Sheet, seed: Int) -> Int {
   shuffled(edit dealer, List.filled_by(run_size, i => i))[place]
 }
 
-fn draft(edit rng: Rng, pupil: Pupil, plan: Plan) -> Homework? {
+pub fn draft(edit rng: Rng, pupil: Pupil, plan: Plan) -> Homework? {
   puzzle = draw_puzzle(edit rng, pupil)
   var working = Working(puzzle.printed)
-  slip = try work_up_to_slip(edit rng, edit working, puzzle, plan)
+  slip = try work_up_to_slip(edit rng, edit working, pupil, puzzle, plan)
+  if pupil == :vera and not is_up_to_standard(working, plan) { return none }
   answer = try plainest_answer(working.end(), puzzle.links)
 
   working.add(slip.argument)
   enough_lines = working.lines.size + lines_after_slip
-  while pupils_choice(edit rng, working.end(), puzzle.links) is some(line) { working.add(line) }
+  while pupils_choice(edit rng, pupil, working.end(), puzzle.links) is some(line) {
+    working.add(line)
+  }
+
   if working.lines.size < enough_lines { return none }
   Homework.checked(working, slip, answer)
 }
 
-fn work_up_to_slip(edit rng: Rng, edit working: Working, puzzle: Puzzle, plan: Plan) -> Slip? {
+fn work_up_to_slip(
+  edit rng: Rng,
+  edit working: Working,
+  pupil: Pupil,
+  puzzle: Puzzle,
+  plan: Plan,
+) -> Slip? {
   loop {
-    working.add(try pupils_choice(edit rng, working.end(), puzzle.links))
+    working.add(try pupils_choice(edit rng, pupil, working.end(), puzzle.links))
     if working.lines.size < plan.earliest_line { continue }
     if planned_slip(edit rng, working.end(), puzzle, plan) is some(slip) { return slip }
   }
 }
 
 fn planned_slip(edit rng: Rng, grid: Grid, puzzle: Puzzle, plan: Plan) -> Slip? {
-  slips = grid.blanks().flat_map(cell => possible_slips(grid, puzzle.links, cell))
+  slips = match plan.kind.form {
+    some(form) => subtle_slips(grid, puzzle.links, form)
+    none => grid.blanks().flat_map(cell => possible_slips(grid, puzzle.links, cell))
+  }
+
   clues = house_clues(grid.side) + puzzle.links
   shuffled(edit rng, slips).first_where(slip => {
     is_lucky = puzzle.solution.at(slip.argument.step.cell) == slip.argument.step.digit
@@ -75,7 +91,8 @@ fn planned_slip(edit rng: Rng, grid: Grid, puzzle: Puzzle, plan: Plan) -> Slip? 
 }
 
 // Pupils mostly show off, and leave a house's last blank for later. That gives the slip company.
-fn pupils_choice(edit rng: Rng, grid: Grid, links: [Clue]) -> Argument? {
+fn pupils_choice(edit rng: Rng, pupil: Pupil, grid: Grid, links: [Clue]) -> Argument? {
+  if pupil == :vera and long_choice(edit rng, grid, links) is some(argument) { return argument }
   var cells = shuffled(edit rng, grid.blanks())
   if rng.below(6) > 0 { cells.sort_by(cell => last_in_house(grid, cell) is not none) }
   for cell in cells {
@@ -88,7 +105,7 @@ fn pupils_choice(edit rng: Rng, grid: Grid, links: [Clue]) -> Argument? {
 }
 
 // After a wrong number, even a sound argument can lead to a clash that a pupil would notice.
-fn is_writable(grid: Grid, links: [Clue], argument: Argument) -> Bool {
+pub fn is_writable(grid: Grid, links: [Clue], argument: Argument) -> Bool {
   step = argument.step
   fits(grid, house_clues(grid.side) + links, step.cell, step.digit)
     and suppose(grid, step.cites, step.cell, step.digit) is not none

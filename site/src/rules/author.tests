@@ -51,7 +51,7 @@ fn survivors(grid: Grid, facts: [Fact], cell: Cell) -> List<Digit> {
 }
 
 test "every sheet gets written, and nothing but its slip is amiss" {
-  pupil = each(Pupil.pip, Pupil.marnie, Pupil.otto)
+  pupil = each(Pupil.pip, Pupil.marnie, Pupil.otto, Pupil.vera)
   homework = homework_for(Sheet { pupil, number: each(1..=sheets_per_pupil) })
   working = homework.working
   expect 2 <= homework.slip_at < working.lines.size - 3
@@ -70,7 +70,7 @@ test "every sheet gets written, and nothing but its slip is amiss" {
 // The proofs take the puzzle's clues as they come, and the board has room for just one sign or dot
 // between two neighbors.
 test "every puzzle has all of its rows and columns, and signs and dots that can be drawn" {
-  (pupil, side) = each((Pupil.pip, 4), (Pupil.marnie, 5), (Pupil.otto, 6))
+  (pupil, side) = each((Pupil.pip, 4), (Pupil.marnie, 5), (Pupil.otto, 6), (Pupil.vera, 5))
   homework = homework_for(Sheet { pupil, number: each(1..=sheets_per_pupil) })
   clues = homework.answer.clues
   expect homework.printed().side == side
@@ -107,8 +107,8 @@ fn fingerprint(sheet: Sheet) -> Text {
 const published: Str = embed "published-sheets.txt"
 
 // If this fails, mend the generator and not the list, since people have links to these sheets.
-test "all 180 sheets are as they were published" {
-  i = each(0..180)
+test "all 240 sheets are as they were published" {
+  i = each(0..240)
   expect fingerprint(Sheet { pupil: Pupil.all[i / 60], number: i % 60 + 1 }) == published.lines()[i]
 }
 

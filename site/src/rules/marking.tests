@@ -55,7 +55,7 @@ test "each new hint costs a mark, and the score stops at zero" {
 }
 
 test "every sheet is caught by the possibility that its last hint gives" {
-  pupil = each(Pupil.pip, Pupil.marnie, Pupil.otto)
+  pupil = each(Pupil.pip, Pupil.marnie, Pupil.otto, Pupil.vera)
   homework = homework_for(Sheet { pupil, number: each(1..=sheets_per_pupil) })
   var marking = Marking.replayed(homework, List.filled(homework.slip_at, Move.tick))
   expect marking.challenge(homework.slip_at, [homework.slip.missed]) is some(:upheld(_))

@@ -178,3 +178,63 @@ otto 57: .5.1.2 3....5 ...6.4 2....3 .4.3.. .2.5.., line 7 overlooked_number, 47
 otto 58: .....6 ...2.. 14..5. .6.1.. 5...14 4.2.6., line 4 reversed_implication, 2b4bd52a0dfe
 otto 59: ..3..2 5..4.3 .2.1.. 24..1. 4...3. ..2..., line 9 imagined_number, 9d2e6fa29a28
 otto 60: .3..4. 4....3 ...152 ..2... 2.4..1 .6.3.., line 6 misread_sign, 69a2f0223bff
+vera 1: ..2.. ...15 .3... ..... ...3., line 8 false_pair, 13d0fe6a3b91
+vera 2: ....4 2..51 ..... 4.3.. ...3., line 4 unforced_step, 5a42a8d3e7b2
+vera 3: ....4 .13.. ..... ....2 ...3., line 7 unforced_step, fdaf8947735d
+vera 4: .5.2. ..2.. .2... ..3.. ....4, line 9 false_pair, 461014f5f1a0
+vera 5: ...2. ..... 135.. ....5 3.2.., line 3 unforced_step, a213428e4385
+vera 6: 412.. .4... ..... 3...5 ....., line 7 reversed_implication, c1b9cfc3cc87
+vera 7: ...2. 41... ..3.. ....5 .4..., line 6 overlooked_place, 00ac672bcec2
+vera 8: ...4. ..3.. ....3 1..3. 4...., line 9 reversed_implication, 6a1e84387cf3
+vera 9: 3.... 4.... ..32. ...42 ....., line 3 false_pair, b333ea752afb
+vera 10: ..... ...5. 431.. ....2 3...., line 4 missed_case, c265cc9d06a3
+vera 11: ....2 ....4 ..2.. ..... .54.., line 6 unforced_step, 0c718c301a20
+vera 12: ...3. ..... 3..2. ..3.. ..2.., line 11 false_pair, d72773603060
+vera 13: ..2.3 ....4 ..... ..3.. 3..1., line 7 overlooked_number, 1cd85598ba2c
+vera 14: ..1.. ....5 ..... .241. 3..4., line 11 overlooked_place, 3780109dc058
+vera 15: ..... ..32. ...3. 5.... .2..., line 7 missed_case, 49874031129d
+vera 16: 52... ....2 ..... 1.... ..4.., line 12 overlooked_number, 154e94ececf5
+vera 17: .5..2 ..... ..... ..12. ....1, line 13 unforced_step, 740addade885
+vera 18: .2.3. 1...3 .54.. ..... ....., line 10 overlooked_number, 5eeafc23800c
+vera 19: ..4.1 1.... 3.1.. ...4. .3..., line 5 misread_sign, 5b2880e463dd
+vera 20: ..... .1..5 ...42 ..... 4...., line 11 missed_case, c9dd055a6a38
+vera 21: 13.4. ..5.3 ..... ..... ....2, line 10 missed_case, 1edee94c363b
+vera 22: ..... 3.... .4... 1...4 ..2.., line 12 false_pair, 7ef9e3d51e27
+vera 23: ..4.. ....5 24... ..21. ...4., line 3 misread_sign, 0a4629e0ccb7
+vera 24: 4..2. ..... 5.... .3... ....4, line 9 unforced_step, 22327d987b77
+vera 25: 4...1 ....4 ..3.. 3..2. .5..., line 3 overlooked_place, 29180ea3f67c
+vera 26: ...3. ..1.. ..52. ..... 3...4, line 13 misread_sign, a96ea426a15d
+vera 27: .5... ....1 2.3.. ...3. ....., line 13 overlooked_place, abb9b24c7eb4
+vera 28: ....4 ..2.. ..4.. .5..2 2...1, line 4 imagined_number, bb926ab16c16
+vera 29: ..... 4.... ...4. ..45. 341.., line 5 overlooked_number, 7fbfb35a1f39
+vera 30: 4.3.. ...2. ....3 .4... .2..., line 6 imagined_number, bf5b21dd14b5
+vera 31: ....3 ..4.. ..... 4.... .31.4, line 8 overlooked_place, 56d1e58fd1ab
+vera 32: .2... ..... ....4 .14.. ...4., line 11 unforced_step, 6a4efb58fe53
+vera 33: ..... .3... ..2.. 2.... 3...4, line 12 reversed_implication, 2f8064bc65e5
+vera 34: ..... ...24 .2... ..1.. ..4.., line 8 misread_sign, 3bbdff5c990a
+vera 35: ...3. ....2 4.1.. ....5 ....., line 13 false_pair, 44bfe4d85271
+vera 36: ...3. 1..4. 3...1 ..... ...23, line 7 false_pair, 5c2b777e2108
+vera 37: 3...5 ..2.. 2.3.. ..... .1.3., line 3 overlooked_number, 1a212b7b5f13
+vera 38: ..3.. 2.... ..1.. .2.1. ...5., line 12 missed_case, 946d2a1c1d15
+vera 39: ...23 ..5.. ..... .23.. ....., line 6 missed_case, cd2393cbef99
+vera 40: ...14 ..... ..5.. ....2 .2..., line 11 imagined_number, aee1d176d088
+vera 41: ..... ..41. .2... 352.. ...2., line 5 false_pair, 72cade4aff3e
+vera 42: .4.1. ....1 .2... 5.3.. ...4., line 3 unforced_step, 168fc588e882
+vera 43: .43.. ....4 ..2.. .3... 1...., line 5 unforced_step, c3c34eb2d12e
+vera 44: 4...3 25... ..... ...2. ....., line 9 missed_case, 4ead817bb330
+vera 45: .5.1. 1.... 2.... ..... ...4., line 8 missed_case, 9544124ef02c
+vera 46: 35.1. ..3.. ...4. ..... 4...., line 4 reversed_implication, 89320ca17ad2
+vera 47: 4.3.. ....1 .3... .1... 5...., line 10 false_pair, ff62b86d7555
+vera 48: 14... ..42. 5.... ..3.. 4...., line 4 false_pair, 9b6665200a2e
+vera 49: 3...4 23... ..4.3 .4... ....., line 9 imagined_number, 201fc0c4a46b
+vera 50: .4... ..... .12.. ...5. ..4.., line 10 unforced_step, 0fb3a07415fe
+vera 51: ..23. .2... ....4 3.... .3..., line 6 false_pair, ca325b11d372
+vera 52: ..2.5 ..41. 4.... .1... ....., line 8 unforced_step, 7a8c2ae13901
+vera 53: ...4. ..... 1.4.. 3...2 ...2., line 5 missed_case, b7ec6e53dc11
+vera 54: ....3 ..32. ..... 1..54 3...., line 3 false_pair, 66fb12aeff15
+vera 55: ..5.. ....4 4...2 .3... ...1., line 10 misread_sign, c8002cc05512
+vera 56: ..5.. ...4. ..2.. ....2 1...3, line 3 reversed_implication, b2702d88511b
+vera 57: .2... ...1. 5...2 4.... .3..., line 3 missed_case, b7c29326b35a
+vera 58: 4.2.. ...1. 5.... .34.. .1..., line 3 missed_case, 01d8a036175d
+vera 59: .4... .32.. ....5 4.... ....., line 13 missed_case, 268f61e50e79
+vera 60: ..5.. .3.1. 4.... ..... 2...., line 12 unforced_step, ea7912061a02

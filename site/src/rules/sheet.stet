@@ -7,6 +7,7 @@ pub table Pupil | title: Str | side: Int | signs: Int | dots: Int | blanks: Int 
   pip           | "Pip"      | 4         | 5          | 0         | 11
   marnie        | "Marnie"   | 5         | 8          | 3         | 16
   otto          | "Otto"     | 6         | 13         | 5         | 23
+  vera          | "Vera"     | 5         | 11         | 5         | 20
 }
 
 pub Pupil is Json

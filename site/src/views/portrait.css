@@ -12,10 +12,12 @@
 .pupil-pip { --skin: #fbd9bd; --hair: #df7a32; --sweater: #4f9470; }
 .pupil-marnie { --skin: #bd8358; --hair: #3a2620; --sweater: #e2ab31; }
 .pupil-otto { --skin: #edc59a; --hair: #3d3f4d; --sweater: #8a4a7c; }
+.pupil-vera { --skin: #dba67c; --hair: #6b2f24; --sweater: #2f6f9f; }
 
 .skin { fill: var(--skin); }
 .hair { fill: var(--hair); }
 .sweater { fill: var(--sweater); }
+.stub { fill: var(--amber); }
 .collar, .mood-delighted .mouth { fill: white; }
 .eyes { stroke-width: 4.5; }
 

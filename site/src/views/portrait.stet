@@ -15,6 +15,9 @@ pub view Portrait(pupil: Pupil, mood: Mood) {
         <circle class="hair" cx="22" cy="25" r="14"/>
         <circle class="hair" cx="78" cy="25" r="14"/>
       }
+      if pupil == :vera {
+        <path class="hair" d="M15 74Q10 14 50 13Q90 14 85 74Q78 78 68 75H32Q22 78 15 74Z"/>
+      }
       <circle class="skin" cx="22" cy="53" r="6"/>
       <circle class="skin" cx="78" cy="53" r="6"/>
       <ellipse class="skin" cx="50" cy="50" rx="28" ry="30"/>
@@ -25,6 +28,7 @@ pub view Portrait(pupil: Pupil, mood: Mood) {
         <circle cx="62" cy="53" r="8.5"/>
         <path d="M46.5 52Q50 50 53.5 52"/>
       }
+      if pupil == :vera { <path class="stub" d="M72 48L88 25L93 28.5L77 51.5L71 55Z"/> }
     </g>
   </svg>
 }
@@ -46,6 +50,7 @@ table hair(pupil: Pupil) -> Literal {
   :pip    => "M21 47Q16 26 30 19L28 10L40 14L46 5L53 13L65 8L66 17Q85 24 79 47L72 33L63 36L56 29L46 35L39 30L28 36Z"
   :marnie => "M21 48Q18 17 50 17Q82 17 79 48Q72 32 50 28Q28 32 21 48Z"
   :otto   => "M21 48Q14 20 38 16Q60 6 76 22Q84 32 79 48L73 34Q52 38 37 27Q27 33 21 48Z"
+  :vera   => "M21 50Q17 16 50 16Q83 16 79 50L74 35H44L41 28L38 35H26Z"
 }
 
 table brows(mood: Mood) -> Literal {

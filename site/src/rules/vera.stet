@@ -1,0 +1,95 @@
+// What sets Vera's sheets apart from the others.
+import random { Rng }
+import ./argument { Argument }
+import ./author { Plan, draft, is_writable }
+import ./clue { Clue }
+import ./grid { Grid }
+import ./homework { Homework }
+import ./long { Form, choices, long_arguments }
+import ./long_slip { long_slips }
+import ./puzzle { shuffled }
+import ./sentence { flaws_in }
+import ./sheet { Pupil, SheetNumber }
+import ./slip { Kind, Slip, short_kinds }
+import ./working { Working }
+
+// Few drafts meet all that's asked of her sheets, and the page has no time to search. So this gives
+// each sheet an attempt for which `veras_draft` succeeds. They were picked for the variety that
+// vera.tests asks of the whole pile.
+const good_attempts: List<Int> = [
+  76, 114, 59, 193, 32, 21, 0, 77, 6, 4015,
+  138, 3830, 5, 62, 179, 1083, 12131, 5, 4, 50655,
+  180, 7965, 15, 5764, 0, 16462, 277, 24, 1, 66,
+  9, 2059, 65, 215, 42594, 41, 2, 19313, 7081, 248,
+  3, 66, 31, 68, 94, 18, 40, 3, 64, 604,
+  50, 195, 21, 8, 150, 12, 10, 14, 212815, 271,
+]
+
+pub fn veras_homework(number: SheetNumber) -> Homework {
+  veras_draft(number, good_attempts[number - 1]) else panic("this attempt is known to succeed")
+}
+
+pub fn veras_draft(number: SheetNumber, attempt: Int) -> Homework? {
+  var rng = random.stream(1000 + number, attempt)
+  draft(edit rng, :vera, plans()[number - 1])
+}
+
+// Each long kind has twelve sheets, and the short kinds share 24. Every dozen has its slips on
+// lines 3 to 13, and a third of them wrong.
+fn plans() -> List<Plan> {
+  long_kinds = Kind.all.filter(kind => kind.form is not none)
+  kinds = long_kinds.flat_map(kind => List.filled(12, kind)) + short_kinds.repeat(5)[..24]
+  var dealer = random.stream(0, Int(Pupil.vera))
+  var found = List<Plan>()
+  for dozen in kinds.chunks(12) {
+    luck = shuffled(edit dealer, List.filled_by(12, i => i >= 4))
+    for i, kind in dozen {
+      found.push(Plan { kind, is_lucky: luck[i], earliest_line: max(2, i + 1) })
+    }
+  }
+
+  shuffled(edit dealer, found)
+}
+
+// Most of her lines are long, so that a long slip has company. Pairs are far easier to come by than
+// the other forms, so she often passes them over, and she never passes over three cases.
+pub fn long_choice(edit rng: Rng, grid: Grid, links: [Clue]) -> Argument? {
+  var forms = shuffled(edit rng, [Form.supposing, Form.cases])
+  if rng.below(3) == 0 { forms.insert(0, :pair) }
+  if rng.below(5) == 0 { return none }
+  for form in forms {
+    arguments = shuffled(edit rng, long_arguments(grid, links, form))
+    for argument in arguments.sorted_by(line => -line.long_sentences().size) {
+      if is_writable(grid, links, argument) { return argument }
+    }
+  }
+
+  none
+}
+
+// Miscounting a single house would fool nobody, unless there's a longer list to hide it in.
+pub fn subtle_slips(grid: Grid, links: [Clue], form: Form) -> List<Slip> {
+  long_slips(grid, links, form).filter(slip => {
+    sentences = slip.argument.long_sentences()
+    flaws_in(grid, sentences)
+      .all(flaw => sentences[flaw.at].names.size > 1 or sentences[flaw.at].digits.size > 2)
+  })
+}
+
+// `working` has the lines before the slip.
+pub fn is_up_to_standard(working: Working, plan: Plan) -> Bool {
+  working.before(0).blanks().size >= 18
+    and working.lines.size == plan.earliest_line
+    and working.lines.any(line => line.is_long())
+    and not yields_to_houses(working.end())
+}
+
+// Whether each blank's own row and column are enough to finish. A number never adds to another
+// blank's choices, so the order doesn't matter.
+fn yields_to_houses(grid: Grid) -> Bool {
+  for cell in grid.blanks() {
+    if choices(grid, [], cell) is [digit] { return yields_to_houses(grid.with_digit(cell, digit)) }
+  }
+
+  grid.is_full()
+}
