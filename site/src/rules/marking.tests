@@ -142,3 +142,13 @@ test "a whole game loses one mark for each different fault, and replays the same
 
   expect Marking.replayed(marking.homework, marking.moves) == marking
 }
+
+test "on each of Vera's sheets, three hints and the answer's steps make 7" {
+  homework = homework_for(Sheet { pupil: :vera, number: each(1..=sheets_per_pupil) })
+  moves = List.filled(3, Move.hint)
+    + List.filled(homework.slip_at, Move.tick)
+    + [Move.challenge(homework.slip_at, [homework.slip.missed])]
+    + homework.answer.working.lines.map(line => Move.write(line.step))
+  marking = Marking.replayed(homework, moves)
+  expect marking.is_finished() and marking.score() == 7
+}

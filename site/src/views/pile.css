@@ -24,5 +24,8 @@ a[aria-current] { border: 2px solid var(--blue-pen); }
 .tally { margin: 0.9rem 0 0; color: var(--faded); text-align: center; }
 
 @media (max-width: 560px) {
+  .pupils { --portrait-size: 3rem; }
+  .pupils :global([role="tab"]) { min-width: 0; padding: 0.3rem 0; font-size: 0.9rem; text-align: center; }
+  .pupils small { display: block; }
   .sheets { grid-template-columns: repeat(6, 1fr); }
 }
