@@ -50,6 +50,7 @@ test "a mark book from before Vera keeps its scores, and all four pupils fit a p
     and tab.has_text(css(".tally"), "None marked yet")
   tab.click("Sheet 7")
   expect tab.address() == "/?pupil=vera&sheet=7" and tab.count(css(".chatter .pupil-vera")) == 1
+  expect tab.has_text(css(".chatter"), "I've considered every case.")
 }
 
 test "the hints and the verdict name each long slip, and the verdict says which sentence fails" {

@@ -32,7 +32,7 @@ pub view Book(sheet: Sheet, desk: Desk, standing_score: Int?, on.act: Action) {
       <Rubric pupil={sheet.pupil}/>
     </section>
     <section class="leaf ruled" aria-label="The marking">
-      <Chatter pupil={sheet.pupil} remark={remark_on(desk)}/>
+      <Chatter pupil={sheet.pupil} remark={remark_on(desk, sheet.pupil)}/>
       <Lines desk={desk} on.act={on.act(value)}/>
       <Note
         desk={desk}
