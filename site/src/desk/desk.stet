@@ -5,6 +5,7 @@ import ../rules/homework { cited_blanks_are_on_the_grid }
 import ../rules/marking { Marking, most_slip_hints }
 import ../rules/marks { are_on_separate_blanks }
 import ../rules/search { blanks_under, is_blank_under }
+import ../rules/sentence { Sentence }
 import ../rules/step { Step, is_counterexample }
 import ./attempt { Attempt }
 import ./draft { Draft }
@@ -23,8 +24,14 @@ pub type Desk {
   pub readonly stage: Stage,
   // The pupil's line that's being looked at.
   pub readonly line: Int,
+  // Which of that line's sentences is being thought through, if any.
+  pub readonly sentence: Int? = none,
 }
   claim 0 <= @line <= @marking.ticked and @line < @marking.homework.working.lines.size
+  // A line is thought through only while it's read, when nothing can be handed in.
+  claim if @sentence is some(at) {
+    @stage is :reading and 0 <= at < @marking.homework.working.sentences(@line).size
+  }
   // The stage keeps step with the marking.
   claim (@stage is :reading | :challenging(_)) == (@marking.counterexample is none)
   claim (@stage is :finished) == @marking.is_finished()
@@ -74,6 +81,8 @@ pub fn Desk.new(marking: Marking) -> Desk {
 
 pub fn Desk.step(self) -> read Step { @marking.homework.working.step(@line) }
 
+pub fn Desk.sentences(self) -> List<Sentence> { @marking.homework.working.sentences(@line) }
+
 pub fn Desk.side(self) -> Side { @marking.homework.printed().side }
 
 // Whether the player's last try has just been shown to be wrong.
@@ -89,6 +98,8 @@ pub type Action =
   | tick
   | back
   | turn_to(Int)
+  | next_sentence
+  | previous_sentence
   | challenge
   | withdraw
   | select(Cell)
@@ -145,6 +156,15 @@ pub fn Desk.act(edit self, action: Action) {
   // Nobody pays for a mistake without being shown it.
   claim if action == :submit and @marking.marks_lost() > lost_before { @is_setback() }
 
+  // Thinking a line through changes nothing else, and none of it carries into a challenge or onto
+  // another line.
+  claim if action is :next_sentence | :previous_sentence {
+    identical(self, Desk { ..old self, sentence: @sentence })
+  }
+
+  claim if old @stage is :reading and @stage is :challenging(attempt) { attempt.marks.is_empty() }
+  claim if @line != old @line { @sentence is none }
+
   // The page saves when the number of moves changes.
   claim if @marking.moves.size == old @marking.moves.size { identical(@marking, old @marking) }
 
@@ -184,12 +204,19 @@ fn Desk.act_on_reading(edit self, action: Action) {
 
   match action {
     :tick => {
+      @sentence = none
       if @line == @marking.ticked { @marking.tick() }
       @turn_to(@line + 1)
     }
     :back => @turn_to(@line - 1)
     :turn_to(line) => @turn_to(line)
+    :next_sentence => {
+      next = (@sentence else -1) + 1
+      if next < @sentences().size { @sentence = next }
+    }
+    :previous_sentence => @sentence = if @sentence is some(at) and at > 0 { at - 1 } else { none }
     :challenge => {
+      @sentence = none
       open = blanks_under(@marking.homework.working.before(@line), @step().cites)
       proof cited_blanks_are_on_the_grid(@marking.homework, @line)
       @stage = :challenging(Attempt { open, cursor: @step().cell })
@@ -201,7 +228,9 @@ fn Desk.act_on_reading(edit self, action: Action) {
 fn Desk.turn_to(edit self, line: Int) {
   proved require @stage is :reading
 
-  if 0 <= line <= @marking.last_line_read() { @line = line }
+  if line == @line or not (0 <= line <= @marking.last_line_read()) { return }
+  @sentence = none
+  @line = line
 }
 
 fn after_challenging(

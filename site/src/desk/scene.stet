@@ -6,6 +6,7 @@ import ../rules/step { Step }
 import ./attempt { Attempt }
 import ./desk { Desk }
 import ./draft { Draft }
+import ./pencil { Jotting, pencil_after }
 
 pub table Ink | description: Str {
   printed     | "printed"
@@ -29,11 +30,14 @@ pub data Scene {
   open: List<Cell> = [],
   cursor: Cell? = none,
   citable: List<Clue> = [],
+  // This is kept apart from the squares' numbers, so that it can't be taken for one.
+  pencil: List<Jotting> = [],
 }
 
 spec fn number_shown(desk: Desk, cell: Cell) -> Digit? {
   (working, corrected) = (desk.marking.homework.working, desk.marking.correction.grid)
   match desk.stage {
+    :reading if desk.sentence is not none => working.before(desk.line).at(cell)
     :reading => working.before(desk.line + 1).at(cell)
     :challenging(attempt) if attempt.mark_at(cell) is some(digit) => digit
     :challenging(_) => working.before(desk.line).at(cell)
@@ -61,8 +65,11 @@ pub fn scene_of(desk: Desk) -> Scene {
   claim match desk.stage {
     :drafting(draft) => result.cited == draft.cites
     :choosing | :finished => result.cited.is_empty()
+    :reading if desk.sentence is some(at) => result.cited == desk.sentences()[at].names
     else => result.cited == desk.marking.homework.working.step(desk.line).cites
   }
+
+  claim if desk.sentence is none { result.pencil.is_empty() }
 
   // Any of the puzzle's clues can be cited while there's room, and dropped again.
   claim if desk.stage is :drafting(draft) {
@@ -79,6 +86,7 @@ pub fn scene_of(desk: Desk) -> Scene {
   prove keeps(working.before(desk.line + 1), working.before(desk.line))
   prove if desk.marking.is_caught() { keeps(corrected, working.before(desk.line)) }
   match desk.stage {
+    :reading if desk.sentence is some(at) => of_sentence(desk, at)
     :reading => about(step, layered(desk, [(working.before(desk.line + 1), :pupil)]))
     :challenging(attempt) => of_attempt(desk, attempt)
     :caught(filling) => Scene {
@@ -95,6 +103,17 @@ pub fn scene_of(desk: Desk) -> Scene {
 
 fn about(step: Step, squares: List<Square>) -> Scene {
   Scene { squares, cited: step.cites, target: step.cell }
+}
+
+// The line's answer is taken off the grid, since the pencil may need its cell.
+fn of_sentence(desk: Desk, at: Int) -> Scene {
+  sentences = desk.sentences()
+  Scene {
+    ..about(desk.step(), layered(desk, [])),
+    cited: sentences[at].names,
+    disputed: desk.step().digit,
+    pencil: pencil_after(sentences[..at + 1]),
+  }
 }
 
 fn of_attempt(desk: Desk, attempt: Attempt) -> Scene {
