@@ -11,6 +11,8 @@
   --blue-pen: #1d3c9c;
   --red-pen: #c9281e;
   --green-pen: #17734a;
+  --violet-pencil: #7a2fb5;
+  --violet-wash: #e9d8fa;
   --highlighter: #ffe03d70;
   --amber: #ffc933;
 }

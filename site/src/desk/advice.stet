@@ -4,10 +4,11 @@ import ../rules/homework { Homework }
 import ../rules/lists { have_same_items }
 import ../rules/marking { full_marks }
 import ../rules/step { Step, max_cites }
-import ../rules/wording { named }
+import ../rules/wording { listed, named, sentences }
 import ./attempt { Attempt }
 import ./desk { Desk }
 import ./draft { Draft }
+import ./pencil { pencil_after }
 
 pub fn heading(desk: Desk) -> Text {
   homework = desk.marking.homework
@@ -24,6 +25,9 @@ pub fn heading(desk: Desk) -> Text {
 pub fn guidance(desk: Desk) -> Text {
   homework = desk.marking.homework
   match desk.stage {
+    :reading if desk.sentence is not none =>
+      "Does this sentence follow from the highlighted clues, the grid and the sentences before it? "
+        + "The pencil only shows what's been said."
     :reading if desk.marking.ticked == homework.working.lines.size =>
       "You've ticked every line, but one of them doesn't follow. Go back and look again."
     :reading =>
@@ -35,6 +39,15 @@ pub fn guidance(desk: Desk) -> Text {
     :drafting(draft) => on_draft(draft)
     :finished => "Line {desk.line + 1} had {homework.slip.kind.label}. Now every number is earned."
   }
+}
+
+// What a screen reader is told at each step through a long line.
+pub fn narration(desk: Desk) -> Text {
+  at = desk.sentence else return ""
+  words = sentences(desk.marking.homework.working.lines[desk.line])
+  pencil = pencil_after(desk.sentences()[..at + 1])
+    .map(jotting => "{jotting.cell.label()} is {listed(jotting.digits, "or")}")
+  "Sentence {at + 1} of {words.size}: {words[at]} In pencil: {pencil.join(", and ")}."
 }
 
 pub fn on_practice(desk: Desk, standing_score: Int) -> Text {

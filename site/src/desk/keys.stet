@@ -5,7 +5,14 @@ import ./desk { Action, Desk }
 import ./scene { scene_of }
 
 pub fn commands_for(desk: Desk) -> List<Command<Action>> {
-  if desk.stage is :reading { return reading_commands }
+  if desk.stage is :reading {
+    return if desk.sentences().is_empty() {
+      reading_commands
+    } else {
+      reading_commands + thinking_commands
+    }
+  }
+
   scene = scene_of(desk)
   if scene.open.is_empty() { return [] }
 
@@ -23,6 +30,12 @@ const reading_commands: List<Command<Action>> = [
   Command { id: :tick, label: "It follows", keys: "right" },
   Command { id: :back, label: "Previous line", keys: "left" },
   Command { id: :challenge, label: "Challenge it", keys: "c" },
+]
+
+// On a short line, these keys are left to scroll the page.
+const thinking_commands: List<Command<Action>> = [
+  Command { id: :next_sentence, label: "Next sentence", keys: "down" },
+  Command { id: :previous_sentence, label: "Previous sentence", keys: "up" },
 ]
 
 const writing_commands: List<Command<Action>> = [

@@ -43,6 +43,12 @@
 .ink-penciled { --nib: 4; color: var(--faded); }
 .ink-marked, .ink-supposed { color: var(--red-pen); }
 
+/* A line that's being thought through is the only thing that's drawn in dots. */
+.jotting { --nib: 7; position: absolute; inset: 9%; display: flex; justify-content: center; border-radius: 0.2em; color: var(--violet-pencil); background: var(--violet-wash); }
+.square .jotting :global(svg) { position: static; flex: 1; min-width: 0; scale: 1.2; }
+.square .jotting :global(svg:not(:only-child)) { --nib: 9; scale: 1.55; }
+.square .jotting :global(path) { stroke-dasharray: 0.012 0.058; animation: none; }
+
 .square:enabled, .ink-supposed { border-style: dashed; }
 .square:enabled:hover { background: white; }
 .square[aria-current] { outline: none; border-style: solid; background: white; box-shadow: 0 0 0 3px var(--print); }

@@ -2,7 +2,8 @@
 import ../desk/desk { Action }
 import ../desk/scene { Scene, Square }
 import ../rules/clue { Clue }
-import ../rules/grid { Cell, Side, column_letter }
+import ../rules/grid { Cell, Digit, Side, column_letter }
+import ../rules/wording { listed }
 import ./pen { Numeral, Ring }
 import ./tool { Tool }
 
@@ -24,6 +25,7 @@ fn track(position: Int) -> Int { 2 * position + 2 }
 
 view Tile(square: Square, scene: Scene, on.act: Action) {
   live has_cursor = scene.cursor == square.cell
+  live jotted = scene.pencil.first_where(jotting => jotting.cell == square.cell)?.digits else []
 
   // If Enter's repeats counted, the press that picks a square would go on to hand the marks in.
   fn press_enter(key: KeyEvent) {
@@ -36,7 +38,7 @@ view Tile(square: Square, scene: Scene, on.act: Action) {
     class.blank={square.digit is none}
     style.grid-row={track(square.cell.row)}
     style.grid-column={track(square.cell.column)}
-    aria-label={describe(square)}
+    aria-label={describe(square, @jotted)}
     id={if @has_cursor { "cursor" }}
     aria-current={if @has_cursor { "true" }}
     disabled={not scene.open.has(square.cell)}
@@ -46,6 +48,11 @@ view Tile(square: Square, scene: Scene, on.act: Action) {
     if square.digit is some(digit) {
       if square.ink == :printed { "{digit}" } else { <Numeral digit={digit} key={digit}/> }
     }
+    if not @jotted.is_empty() {
+      <span class="jotting">
+        for digit in @jotted { <Numeral digit={digit}/> }
+      </span>
+    }
     if scene.target == square.cell {
       <Ring/>
       if scene.disputed is some(answer) { <span class="disputed">"{answer}?"</span> }
@@ -53,7 +60,11 @@ view Tile(square: Square, scene: Scene, on.act: Action) {
   </button>
 }
 
-fn describe(square: Square) -> Text {
+fn describe(square: Square, jotted: [Digit]) -> Text {
+  if not jotted.is_empty() {
+    return "{square.cell.label()}, blank, with {listed(jotted, "or")} in pencil"
+  }
+
   digit = square.digit else return "{square.cell.label()}, blank"
   "{square.cell.label()}, {square.ink.description} {digit}"
 }

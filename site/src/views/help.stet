@@ -26,6 +26,14 @@ pub view Help(on.close) {
       "You start with {full_marks} marks. A failed challenge, an unsound step or a hint costs one. "
       "Your first score on a sheet stands, and any later try is practice."
     </p>
+    <h3>"Vera's long lines"</h3>
+    <p>
+      "She may suppose a number until it clashes, go through a blank's cases, or find a pair of blanks "
+      "that use up two numbers. Each sentence has to follow from the clues that it names, the grid and "
+      "the sentences before it, and what's supposed holds only within its own case. "
+      <b>"Think it through"</b>
+      " steps through them and pencils each on the grid. It's free, and never judged."
+    </p>
     <h3>"What to look for"</h3>
     <ul>
       for kind in Kind.all {
@@ -52,6 +60,7 @@ view Keys() {
     <h3>"Keys"</h3>
     <ul class="keys">
       <li><KeyCaps keys="left"/><KeyCaps keys="right"/>"lines, or blanks"</li>
+      <li><KeyCaps keys="up"/><KeyCaps keys="down"/>"sentences"</li>
       <li><KeyCaps keys="c"/>"challenge"</li>
       <li><KeyCaps keys="escape"/>"withdraw"</li>
       <li><KeyCaps keys="1"/>"to"<KeyCaps keys="6"/>"write"</li>

@@ -27,6 +27,8 @@ li[aria-current] { color: var(--blue-pen); background: #ffe45c38; }
 
 .lines .faulty { background: #ff6a5a1f; }
 .faulty .answer { text-decoration: line-through 2px var(--red-pen); }
+.false-sentence { text-decoration: underline wavy var(--red-pen); text-underline-offset: 0.2em; }
+.thought { color: var(--violet-pencil); background: var(--violet-wash); text-decoration: underline dashed; text-underline-offset: 0.2em; }
 .lines .own, .own .margin :global(svg) { color: var(--green-pen); }
 
 .margin {

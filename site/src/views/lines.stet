@@ -3,6 +3,7 @@ import ../desk/desk { Action, Desk }
 import ../rules/step { Step }
 import ../rules/wording { full_name, sentences }
 import ./pen { Cross, Tick }
+import ./stepper { Stepper }
 
 pub view Lines(desk: Desk, on.act: Action) {
   // The lines after a slip rest on it, so they go once it's caught.
@@ -14,7 +15,7 @@ pub view Lines(desk: Desk, on.act: Action) {
 
   // The note below changes height, and may cover the line. A phone shows only that line anyway.
   task keep_in_view {
-    restart on desk.line, desk.stage, desk.marking.moves.size
+    restart on desk.line, desk.sentence, desk.stage, desk.marking.moves.size
 
     await next_draw()
     if not Window.matches_media("(max-width: 820px)") { Window.scroll_into_view("current-line") }
@@ -23,7 +24,7 @@ pub view Lines(desk: Desk, on.act: Action) {
   <ol class="lines" aria-label="The working">
     for i in 0..@line_count {
       if i <= desk.marking.last_line_read() {
-        <PupilsLine desk={desk} line={i} on.turn={on.act(:turn_to(i))}/>
+        <PupilsLine desk={desk} line={i} on.act={on.act(value)}/>
       } else {
         <UnreadLine line={i}/>
       }
@@ -34,7 +35,7 @@ pub view Lines(desk: Desk, on.act: Action) {
   </ol>
 }
 
-view PupilsLine(desk: Desk, line: Int, on.turn) {
+view PupilsLine(desk: Desk, line: Int, on.act: Action) {
   live argument = desk.marking.homework.working.lines[line]
   live is_current = line == desk.line and desk.marking.correction.steps.is_empty()
   live is_faulty = line == desk.line and desk.marking.is_caught()
@@ -49,12 +50,27 @@ view PupilsLine(desk: Desk, line: Int, on.turn) {
       "{line + 1}"
     </span>
     <p class="reason">
-      <button class="plain answer" disabled={desk.stage is not :reading} on.click={on.turn()}>
+      <button
+        class="plain answer"
+        disabled={desk.stage is not :reading}
+        on.click={on.act(:turn_to(line))}
+      >
         {placement(@argument.step)}
       </button>
-      " {sentences(@argument).join(" ")}"
+      for at, words in sentences(@argument) key at {
+        " "
+        <span
+          class.thought={@is_current and desk.sentence == at}
+          class.false-sentence={@is_faulty and desk.marking.homework.flaw?.at == at}
+        >
+          {words}
+        </span>
+      }
     </p>
     if @is_current { <p class="cites">"Cites {citation(@argument.step)}"</p> }
+    if @is_current and desk.stage is :reading and @argument.is_long() {
+      <Stepper desk={desk} on.act={on.act(value)}/>
+    }
   </li>
 }
 
