@@ -84,6 +84,12 @@ pub proof fn obeying_fills_a_clue(grid: Grid, clue: Clue) {
   }
 }
 
+pub proof fn equal_numbers_obey_alike(grid: Grid, other: Grid, clue: Clue) {
+  require obeys(grid, clue) and other.side == grid.side
+  require every cell: Cell { other.at(cell) == grid.at(cell) }
+  claim obeys(other, clue)
+}
+
 // Whether the numbers that are already written go against the clue. Blanks never do.
 pub fn Clue.is_broken(self, grid: Grid) -> Bool {
   match self {

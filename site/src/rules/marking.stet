@@ -1,6 +1,7 @@
 // One person's marking of one homework: what they've ticked, caught and corrected, and their score.
 import json { Json }
 import ./challenge { Verdict }
+import ./clue { equal_numbers_obey_alike, obeys }
 import ./correction { Correction, Ruling, is_in_order }
 import ./grid { Cell, Grid, Mark }
 import ./homework { Homework, lines_before_the_slip_are_right }
@@ -247,6 +248,10 @@ pub proof fn finishing_solves_the_puzzle(marking: Marking) {
   prove keeps(marking.homework.solution(), marking.correction.grid)
   prove every cell: Cell {
     marking.correction.grid.at(cell) == marking.homework.solution().at(cell)
+  }
+
+  prove every clue in marking.homework.answer.clues { obeys(marking.correction.grid, clue) } by {
+    equal_numbers_obey_alike(marking.homework.solution(), marking.correction.grid, clue)
   }
 }
 
