@@ -140,3 +140,10 @@ test "on a phone, the grid and the buttons are in view together, and the buttons
   tab.press("up")
   expect pencil(tab) == ["D3 4", "E3 3"]
 }
+
+test "clicking at random in the middle of a long line never breaks the page" {
+  set_time_limit(120s)
+  tab = at_line(3)
+  press_each(tab, "down down")
+  tab.run_random_steps(40)
+}

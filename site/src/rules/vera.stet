@@ -51,8 +51,9 @@ fn plans() -> List<Plan> {
   shuffled(edit dealer, found)
 }
 
-// Most of her lines are long, so that a long slip has company. Pairs are far easier to come by than
-// the other forms, so she often passes them over, and she never passes over three cases.
+// She mostly takes a long line when there's one, so that a long slip has company. Pairs are far
+// easier to come by than the other forms, so she often passes them over. Three cases are the
+// rarest, so they go before two.
 pub fn long_choice(edit rng: Rng, grid: Grid, links: [Clue]) -> Argument? {
   var forms = shuffled(edit rng, [Form.supposing, Form.cases])
   if rng.below(3) == 0 { forms.insert(0, :pair) }
