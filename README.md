@@ -42,7 +42,8 @@ Besides the others' reasons, she writes **long lines**. One has at most six sent
 | A pair | Two blanks in a row or column can only be the same two numbers, which settles a third blank there. | A false pair: one of the two could be a third number. |
 
 - A sentence is **true** if it follows from the clues that it names, the grid, and the sentences before it. What's supposed holds only within its own case.
-- In a long line that follows, every sentence is true. In a long slip exactly one is false, and the line has a counterexample. The verdict says which sentence, and why. A line with a false sentence and no counterexample is on no sheet.
+- In a long line that follows, every sentence is true. In a long slip exactly one is false, and the line has a counterexample. The verdict says which sentence, and why, and underlines it. A line with a false sentence and no counterexample is on no sheet.
+- A challenge is still judged by the line's answer. Marking the number that a sentence left out may leave that answer possible, which costs nothing and catches nothing. The last hint then gives a mark in the line's own cell.
 - **Her sheets** have signs, dots and at least 18 blanks, open within a second, and don't change. Each new slip is on 12, and is sometimes right and sometimes wrong. The other five kinds have at least four each.
 - A sound long line comes before every slip. Counting up to and including the slips, at most a third of each form's lines are slips. The slip is on line 5 or earlier on at least 10 sheets, and on line 10 or later on at least 15.
 - From where you take over, no grid of hers can be finished by citing only each blank's own row and column.
@@ -52,13 +53,15 @@ Besides the others' reasons, she writes **long lines**. One has at most six sent
 ## What's proved
 
 - **The homework.** Every line but the slip follows from the clues that it cites, and those are the puzzle's own. The slip has a counterexample. This is checked at run time, on every homework as it's made, by a search that's proved to miss no counterexample and to invent none.
+- **Long lines.** Every sentence of a long line that follows is true, and a long slip has exactly one that's false. This too is checked on every homework as it's made, by a search that's proved exact. It covers what the sentences mean, and putting that into words is only tested.
+- **Thinking it through** changes nothing but which sentence is current, so it costs nothing and adds no move to save. There's a current sentence only while a line is being read, and changing lines clears it. A challenge begins with no marks and no pencil. The pencil is never among the numbers that the board is given for its cells. What the pencil shows is only tested.
 - **Challenging.** Until the slip is caught, marks on the blanks of a line that you've reached are upheld exactly when they're a counterexample, or a part of one that rules the answer out. A line that follows can't be caught.
 - **Finishing.** Once the slip is caught, a step on a blank that cites up to five of the puzzle's clues is written exactly when it follows, and is otherwise refused with a real counterexample. No number of yours disagrees with a solution of the printed puzzle, and a finished grid solves it.
 - **You can really make those moves.** The desk's actions can reach any line, mark any counterexample on the blanks that its clues touch, and ink any step that would be written.
 - **What you hand in is what's judged.** The desk passes on your marks or your step unchanged, and no other action catches the slip or writes a number.
 - **You can't get stuck.** Once the slip is caught, and until the grid is full, a hint sets up a step that needs only the right number, in whatever order you've worked.
 - **The score** is as the rules above give it. No action costs more than one mark, only handing something in or taking a hint costs any, and none comes back unless you begin a finished sheet again. When a mistake costs a mark, the desk has the reason ready to show.
-- **The board is given** the right number for each cell, the cited clues to highlight, and just the blanks that you may pick. While there's room, it's given every clue to cite.
+- **The board is given** the right number for each cell, the cited clues to highlight (or the current sentence's), and just the blanks that you may pick. While there's room, it's given every clue to cite.
 - **The mark book** keeps a sheet's latest moves, and the score of its first finish. Recording a try never changes a score that's there, or the working that earned it, and leaves the other sheets alone. The try that's just been recorded counts as practice exactly when its sheet already had a score.
 - **A corrected score** is what the first try's saved moves earn. If they aren't a finished game, the score stays. Correcting it when a sheet is opened is only tested.
 
@@ -66,22 +69,24 @@ Where the proofs stop:
 
 - They begin at `Desk.act`, and end at `scene_of`, `MarkBook.record` and `MarkBook.correct`. None covers a view, session.stet or the browser's storage.
 - They're about calls that return, so they don't rule out a panic or a slow search.
-- They rest on short definitions, such as those of a grid, a row and a column, and on the `spec fn`s, above all `obeys`, `keeps` and `is_counterexample`. So the search is also tested against a brute-force model with its own version of the puzzle's rules, and the score against a plain tally of random games.
+- They rest on short definitions, such as those of a grid, a row and a column, and on the `spec fn`s, above all `obeys`, `keeps`, `is_counterexample` and `is_exception`. So the search for counterexamples is also tested against a brute-force model with its own version of the puzzle's rules, and the score against a plain tally of random games.
 
 ## What's only tested
 
-- The generator, on all 180 sheets: that a homework gets made at all, that its clues include every row and column and can be drawn, that a wrong number leaves the pupil stuck, and that the last hint catches the slip.
+- The generator, on all 240 sheets: that a homework gets made at all, that its clues include every row and column and can be drawn, that a wrong number leaves the pupil stuck, and that the last hint catches the slip.
+- All that's promised of Vera's sheets, on all 60: the blanks, the share of each slip and where it falls, the long line before it, and that rows and columns alone can't finish. That they open within a second was measured by hand, at about 0.2 s.
 - That sheets don't change. Each is compared with its line in rules/published-sheets.txt, which covers its numbers, its clues, the pupil's steps and the steps that hints give.
-- The pupil's words. On all 180 sheets, each number that a sound line rules out really is impossible, and together they leave just its answer. The sentences are tested by examples.
-- That the slip isn't given away: by the pupil's chatter or the note on all 180 sheets, and by how the lines are drawn on one.
+- The pupil's words. On all 240 sheets, each number that a sound short line rules out really is impossible, and together they leave just its answer. Those sentences are tested by examples. Every long line is read back from its words and judged afresh, and its length and clues are checked.
+- That the slip isn't given away: by the pupil's chatter or the note on all 240 sheets, and by how the lines are drawn on one.
+- The pencil of each long form, by examples, and that every long line can be stepped through and back. The verdict's words, on one sheet for each long slip.
 - That replaying the saved moves gives the same marking, on random games.
-- Everything on the page: that the board draws what it's given, in the right ink, that clicks and keys reach the desk, what Enter does after a click or Tab, that holding it presses just once, saving, the pile's scores, what's said of practice and of an unreadable mark book, addresses, and two tabs at once. One sheet of each pupil's is played to the end. The handwritten numerals are tested to differ, but not to look like their numbers.
+- Everything on the page: that the board draws what it's given, in the right ink, that clicks and keys reach the desk, what Enter does after a click or Tab, that holding it presses just once, saving, the pile's scores, what's said of practice and of an unreadable mark book, addresses, two tabs at once, and stepping through a long line, with the text that's offered to a screen reader. One sheet of each pupil's is played to the end. The handwritten numerals are tested to differ, but not to look like their numbers.
 
 ## The code
 
 | In site/src | |
 |-|-|
-| rules/ | The logic, with no vars or views. Start at step.stet, challenge.stet and homework.stet. author.stet writes the sheets, and changing how it does so changes what saved games and links refer to. |
+| rules/ | The logic, with no vars or views. Start at step.stet, challenge.stet and homework.stet, and for long lines at sentence.stet and long.stet. author.stet writes the sheets, with vera.stet for hers, and changing how they do so changes what saved games and links refer to. |
 | desk/ | What the player is in the middle of, and what the page should show and say, as plain values. playable.stet proves that the moves can be made. |
 | views/ | The HTML and SVG, each with its styles |
 | session.stet | The open sheet and the saved mark book |
