@@ -22,6 +22,8 @@ A **counterexample** to a step keeps the numbers already on the grid, fills the 
 The brief leaves these open, and this is how they're settled:
 
 - You needn't mark a whole counterexample. If your marks rule the pupil's answer out and can be completed, the page fills in the rest.
+- **The red numbers don't repeat, if that can be helped.** A repeat is a number of the page's choosing that shows twice in a row or column, cited or not, counting everything on the board. Some counterexamples can't do without one, and then the page picks one with the fewest. Two red numbers that match are two repeats, and a mark of yours is never one.
+- The page fills just the blanks that the cited clues touch, and the step's own cell. It never changes a mark or a number that's on the grid, and uncited signs and dots have no say. The same marks, or the same step, always get the same red numbers, in whatever order the marks are made or the clues cited. The note names only a number that the board shows.
 - The lines after the slip follow too, taking its number as given. If that number is wrong, the pupil ends up stuck.
 - A step can cite at most five clues, or citing everything would justify any right answer.
 - You start with 10 marks. A failed challenge, an unsound step or a hint costs one, down to 0. Repeating the same one costs nothing more, in whatever order its marks are made or its clues cited. Ticks are never judged, and marks that leave the answer possible cost nothing.
@@ -49,6 +51,7 @@ Besides the others' reasons, she writes **long lines**. One has at most six sent
 - From where you take over, no grid of hers can be finished by citing only each blank's own row and column.
 - **Thinking it through.** You can step through a long line's sentences, with its buttons or the up and down arrows. The board then highlights just the clues that the sentence names, takes the line's answer off, and pencils in what's been supposed or derived. A case's pencil is rubbed out when the case ends.
 - That's free and unsaved, and the same on the slip as on any long line. Challenging, ticking or leaving the line clears it. Its pencil is never judged, as a mark or as a number on the grid.
+- Two or three numbers that are penciled in one square are set apart. On a phone 390 by 800, the grid, a long line, its step buttons, "It follows" and "Challenge it" are all in view together.
 
 ## What's proved
 
