@@ -12,7 +12,7 @@ test "the slip is caught by the number that it missed, though its answer was rig
   expect status(tab)
     == "The sign points the other way, so B2 could be 1. "
       + "The answer happens to be right, but it wasn't earned."
-  expect board_in(tab, "supposed") == ".... 21.. .2.. ...."
+  expect board_in(tab, "supposed") == ".... 41.. .2.. ...."
   expect tab.texts(css(".disputed")) == ["2?"] and score(tab) == "10/10"
 }
 

@@ -6,7 +6,9 @@ import ./correction { Correction, Ruling, is_in_order }
 import ./grid { Cell, Grid, Mark }
 import ./homework { Homework, lines_before_the_slip_are_right }
 import ./lists { have_same_items }
-import ./marks { allow_the_answer, are_on_separate_blanks, has_marks, judge_marks, refute }
+import ./marks {
+  allow_the_answer, are_on_separate_blanks, has_marks, is_tidiest_with, judge_marks, refute,
+}
 import ./search { keeps, solves }
 import ./step { Step, follows, is_counterexample }
 import ./working { is_written_in }
@@ -137,6 +139,10 @@ pub fn Marking.challenge(edit self, line: Int, marks: [Mark]) -> Verdict? {
     line == @homework.slip_at and @counterexample == filling and has_marks(filling, marks)
   } else {
     @counterexample == old @counterexample
+  }
+
+  claim if result is some(:upheld(filling)) {
+    is_tidiest_with(filling, @homework.working.before(line), marks, @homework.working.step(line))
   }
 
   spec is_charged = result is some(:breaks(_) | :dead_end) and not old @has_challenged(line, marks)

@@ -1,6 +1,7 @@
 // What a player's marks show about a step.
 import ./challenge { Verdict, judge }
 import ./grid { Cell, Grid, Mark }
+import ./repeats { is_tidiest, tidiest_counterexample }
 import ./search { is_completion, keeps }
 import ./step { Step, is_counterexample }
 
@@ -23,6 +24,11 @@ pub spec fn refute(grid: Grid, marks: [Mark], step: Step) -> Bool {
   }
 }
 
+// The marks count as numbers on the grid, so they're kept, and aren't repeats themselves.
+pub spec fn is_tidiest_with(filling: Grid, grid: Grid, marks: [Mark], step: Step) -> Bool {
+  with_marks(grid, marks) is some(marked) and is_tidiest(filling, marked, step)
+}
+
 pub fn judge_marks(grid: Grid, marks: [Mark], step: Step) -> Verdict? {
   claim (result is not none) == are_on_separate_blanks(grid, marks)
   claim if result is some(verdict) { (verdict is :upheld(_)) == refute(grid, marks, step) }
@@ -34,6 +40,8 @@ pub fn judge_marks(grid: Grid, marks: [Mark], step: Step) -> Verdict? {
     has_marks(filling, marks) and is_counterexample(filling, grid, step)
   }
 
+  claim if result is some(:upheld(filling)) { is_tidiest_with(filling, grid, marks, step) }
+
   marked = try with_marks(grid, marks)
 
   // This carries what `judge` claims of the marked grid over to the marks.
@@ -41,7 +49,8 @@ pub fn judge_marks(grid: Grid, marks: [Mark], step: Step) -> Verdict? {
     keeps(filling, marked) == (keeps(filling, grid) and has_marks(filling, marks))
   }
 
-  judge(marked, step)
+  verdict = judge(marked, step)
+  if verdict is :upheld(_) { Verdict.upheld(tidiest_counterexample(marked, step)) } else { verdict }
 }
 
 // Returns none if a mark is off the grid, too large, or on top of a number.

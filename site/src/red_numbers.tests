@@ -1,0 +1,57 @@
+// The numbers that the page fills in for a counterexample. A mark is drawn in the same red.
+import test_tabs { BrowserTab, css, open_tab }
+import ./player { board_in, heading, open_with, put, score, status, tick }
+
+with test_tabs
+
+fn caught(pupil: Str, sheet: Int, line: Int, marks: [(Str, Int)]) -> BrowserTab {
+  tab = open_tab("/?pupil={pupil}&sheet={sheet}")
+  tick(tab, line - 1)
+  tab.click("Challenge it")
+  for (cell, digit) in marks { put(tab, cell, digit) }
+  tab.click("Make my case")
+  expect heading(tab).starts_with("Caught") and score(tab) == "10/10"
+  tab
+}
+
+fn red(tab: BrowserTab) -> Text { board_in(tab, "supposed") }
+
+test "Pip 4 has no repeat, and the same red numbers after a reload" {
+  tab = caught("pip", 4, 3, [("C1", 1)])
+  expect red(tab) == "..1. ..4. .... ..24"
+  tab.reload()
+  expect red(tab) == "..1. ..4. .... ..24"
+}
+
+test "Marnie 8 has no repeat" {
+  expect red(caught("marnie", 8, 5, [("D3", 5)])) == "..... ..... .4152 ..... ....."
+}
+
+test "Vera 5 keeps both marks, in either order, and the note names a number that's shown" {
+  (first, second) = each((("C2", 3), ("A2", 4)), (("A2", 4), ("C2", 3)))
+  tab = caught("vera", 5, 3, [first, second])
+  expect red(tab) == "..1.. 45312 ...4. ..43. ...5."
+  expect status(tab).contains("1 for D2.")
+}
+
+test "Vera 5 has no repeat with just the one mark" {
+  expect red(caught("vera", 5, 3, [("C2", 3)])) is "..1.. 45312 ...4. ..43. ...5."
+    | "..1.. 25314 ...4. ..43. ...5."
+}
+
+test "Otto 12 has no repeat" {
+  expect red(caught("otto", 12, 8, [("C4", 5)])) == "...... ...... 6..4.. 3.5142 ...3.. 1....."
+}
+
+test "a mark that repeats is left as it is" {
+  expect red(caught("pip", 4, 3, [("C1", 1), ("C2", 2)])) == "..1. ..2. .... ..42"
+}
+
+test "a catch that was saved with the old red numbers opens with its score and the new ones" {
+  tab = open_with(
+    `{"entries":[{"sheet":{"pupil":"pip","number":4},"moves":["hint","tick","tick",`
+      + `{"challenge":[2,[{"cell":{"row":0,"column":2},"digit":1}]]}],"score":null}]}`
+  )
+  expect heading(tab) == "Caught: an overlooked place" and score(tab) == "9/10"
+  expect red(tab) == "..1. ..4. .... ..24"
+}
