@@ -1,6 +1,8 @@
 // The numbers that the page fills in for a counterexample. A mark is drawn in the same red.
 import test_tabs { BrowserTab, css, open_tab }
-import ./player { board_in, heading, open_with, put, score, status, tick }
+import ./player { board_in, heading, ink, open_with, put, score, status, tick }
+import ./rules/author { homework_for }
+import ./rules/sheet { Sheet }
 
 with test_tabs
 
@@ -54,4 +56,33 @@ test "a catch that was saved with the old red numbers opens with its score and t
   )
   expect heading(tab) == "Caught: an overlooked place" and score(tab) == "9/10"
   expect red(tab) == "..1. ..4. .... ..24"
+}
+
+test "a step's red numbers don't repeat, ignore uncited signs, and are what the note says" {
+  tab = caught("marnie", 8, 5, [("D3", 5)])
+  tab.click("Finish the grid")
+  before = (board_in(tab, "printed"), board_in(tab, "pupil"))
+  for _ in 0..2 {
+    ink(tab, "D3", 5)
+    expect red(tab) == "..... ..... .4215 ...4. ...5." and score(tab) == "9/10"
+    expect status(tab).starts_with("That doesn't follow: your clues also allow D3 = 1,")
+    expect (board_in(tab, "printed"), board_in(tab, "pupil")) == before
+
+    // The same step again, with its clues in the other order.
+    for _ in 0..2 { tab.click("Cite row 3") }
+  }
+}
+
+// This is among the slowest steps to answer. None of its 663,552 counterexamples has fewer than two
+// repeats, which here are B1 and F5.
+test "a step that cites five rows of Otto's always gets the same red numbers" {
+  homework = homework_for(Sheet { pupil: :otto, number: 11 })
+  missed = homework.slip.missed
+  tab = caught("otto", 11, homework.slip_at + 1, [(missed.cell.label(), missed.digit)])
+  tab.click("Finish the grid")
+  put(tab, "F5", 6)
+  for clue in ["column F", "row 4", "row 2", "row 6", "row 1"] { tab.click(clue) }
+  tab.click("Ink it in")
+  expect red(tab) == "26.53. ..2.6. ...... .4365. 5.6142 6.5.1."
+  expect status(tab).starts_with("That doesn't follow: your clues also allow F5 = 2,")
 }

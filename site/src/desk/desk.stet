@@ -4,9 +4,10 @@ import ../rules/grid { Cell, Digit, Grid, Side }
 import ../rules/homework { cited_blanks_are_on_the_grid }
 import ../rules/marking { Marking, most_slip_hints }
 import ../rules/marks { are_on_separate_blanks }
+import ../rules/repeats { is_tidiest, tidiest_counterexample }
 import ../rules/search { blanks_under, is_blank_under }
 import ../rules/sentence { Sentence }
-import ../rules/step { Step, is_counterexample }
+import ../rules/step { Step }
 import ./attempt { Attempt }
 import ./draft { Draft }
 
@@ -61,7 +62,7 @@ spec fn is_drafted_on(draft: Draft, grid: Grid) -> Bool {
     and draft.cites.size <= 5
     and if draft.rebuttal is some(filling) {
       draft.digit is some(digit)
-        and is_counterexample(filling, grid, Step { cell: draft.cell, digit, cites: draft.cites })
+        and is_tidiest(filling, grid, Step { cell: draft.cell, digit, cites: draft.cites })
     }
 }
 
@@ -267,8 +268,10 @@ fn after_drafting(edit marking: Marking, take draft: Draft, action: Action) -> S
     :erase => draft.pencil(none)
     :cite(clue) => draft.toggle(clue)
     :submit if draft.ready_step() is some(step) => {
-      :refuted(filling) = marking.write(step) else return between_steps(marking)
-      draft.rebuttal = filling
+      if marking.write(step) is not :refuted(_) { return between_steps(marking) }
+
+      // This isn't left to the marking, or opening a sheet would search again for each old mistake.
+      draft.rebuttal = tidiest_counterexample(marking.correction.grid, step)
     }
     else => {}
   }
