@@ -147,3 +147,36 @@ test "clicking at random in the middle of a long line never breaks the page" {
   press_each(tab, "down down")
   tab.run_random_steps(40)
 }
+
+fn on_a_phone(sheet: Int, line: Int) -> BrowserTab {
+  tab = open_tab("/?pupil=vera&sheet={sheet}")
+  tab.resize(390, 800)
+  tick(tab, line - 1)
+  tab
+}
+
+test "on a phone, the numbers that are penciled in one square are set apart" {
+  set_time_limit(120s)
+  (sheet, keys, cell, digits) = each(
+    (1, "down down", "D3", "2 or 4"),
+    (1, "down down", "D4", "2 or 4"),
+    (45, "right down", "E4", "2, 3 or 4"),
+  )
+  tab = on_a_phone(sheet, 1)
+  press_each(tab, keys)
+  expect pencil(tab).has("{cell} {digits}")
+  square = tab.bounding_box(css(square_at(cell)))
+  patches = List.filled_by(tab.count(css("{square_at(cell)} .numeral")), i => {
+    tab.bounding_box(css("{square_at(cell)} .jotted:nth-child({i + 1})"))
+  })
+
+  for i, patch in patches {
+    expect square.x <= patch.x and patch.x + patch.width <= square.x + square.width
+    expect square.y <= patch.y and patch.y + patch.height <= square.y + square.height
+    expect patch.height >= 16.0
+
+    // No number is level with the one before it, or touches any other.
+    if i > 0 { expect (patch.y - patches[i - 1].y).abs() > patch.height }
+    if i > 1 { expect patch.x - patches[0].x > patch.width + 4.0 }
+  }
+}

@@ -44,10 +44,18 @@
 .ink-marked, .ink-supposed { color: var(--red-pen); }
 
 /* A line that's being thought through is the only thing that's drawn in dots. */
-.jotting { --nib: 7; position: absolute; inset: 9%; display: flex; justify-content: center; border-radius: 0.2em; color: var(--violet-pencil); background: var(--violet-wash); }
-.square .jotting :global(svg) { position: static; flex: 1; min-width: 0; scale: 1.2; }
-.square .jotting :global(svg:not(:only-child)) { --nib: 9; scale: 1.55; }
+.jotting { --nib: 7; position: absolute; inset: 9%; color: var(--violet-pencil); }
+.jotted { position: absolute; top: 0; left: 0; width: 100%; height: 100%; border-radius: 0.2em; background: var(--violet-wash); }
+.square .jotted :global(svg) { scale: 1.2; }
 .square .jotting :global(path) { stroke-dasharray: 0.012 0.058; animation: none; }
+
+/* Side by side, 2 and 4 would read as 24. So each has a patch of its own, and they zigzag, which
+   also leaves the top left corner to the line's answer. */
+.jotting.several { --nib: 10; inset: 2%; }
+.several .jotted { top: 52%; width: 42%; height: 48%; }
+.several .jotted:nth-child(2) { top: 0; left: 29%; }
+.several .jotted:last-child { left: 58%; }
+.square .several .jotted :global(svg) { scale: 1.45; }
 
 .square:enabled, .ink-supposed { border-style: dashed; }
 .square:enabled:hover { background: white; }

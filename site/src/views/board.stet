@@ -49,8 +49,8 @@ view Tile(square: Square, scene: Scene, on.act: Action) {
       if square.ink == :printed { "{digit}" } else { <Numeral digit={digit} key={digit}/> }
     }
     if not @jotted.is_empty() {
-      <span class="jotting">
-        for digit in @jotted { <Numeral digit={digit}/> }
+      <span class="jotting" class.several={@jotted.size > 1}>
+        for digit in @jotted { <span class="jotted"><Numeral digit={digit}/></span> }
       </span>
     }
     if scene.target == square.cell {
