@@ -180,3 +180,44 @@ test "on a phone, the numbers that are penciled in one square are set apart" {
     if i > 1 { expect patch.x - patches[0].x > patch.width + 4.0 }
   }
 }
+
+// The boxes come one below another, so none is covered, and all are on the screen.
+fn expect_in_view(tab: BrowserTab) {
+  for button in ["It follows", "Challenge it"] {
+    boxes = [".board", ".thought", ".onward"].map(part => tab.bounding_box(css(part)))
+    var bottom = 0.0
+    for box in boxes + [tab.bounding_box(button)] {
+      expect box.y >= bottom and box.x >= 0.0 and box.x + box.width <= 390.0
+      bottom = box.y + box.height
+    }
+
+    expect bottom <= 800.0
+  }
+
+  expect tab.bounding_box(css(".masthead")).y == 0.0
+}
+
+// The last three are Vera's longest lines.
+test "on a phone, a long line can be thought through and answered without scrolling" {
+  set_time_limit(120s)
+  (sheet, line) = each((1, 1), (45, 2), (60, 2), (49, 1))
+  tab = on_a_phone(sheet, line)
+  before = tab.bounding_box("It follows")
+  for _ in 0..4 {
+    tab.click(css(".onward"))
+    expect_in_view(tab)
+  }
+
+  expect tab.bounding_box("It follows") == before
+}
+
+test "on a phone, the hints show above the buttons, and leave them in view on Vera's first line" {
+  set_time_limit(120s)
+  tab = on_a_phone(1, 1)
+  press_each(tab, "down down")
+  for _ in 0..3 {
+    tab.click("Hint, for one mark")
+    expect_in_view(tab)
+    expect tab.bounding_box(css(".hint")).y < tab.bounding_box("It follows").y
+  }
+}

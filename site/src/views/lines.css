@@ -59,4 +59,8 @@ li:not([aria-current]):has(button:enabled:hover) { background: #ffe45c1c; }
   .lines { --rule: 1.5rem; --margin: 3.2rem; flex: none; padding: 0; font-size: 1rem; }
   li:not([aria-current]) { display: none; }
   .margin :global(svg) { left: 0.35rem; }
+
+  /* A long line is written closer, to leave room for the note's buttons. */
+  .lines:has(:global(.stepper)) { --rule: 1.3rem; }
+  li:has(:global(.stepper)) { padding-right: 0.4rem; padding-bottom: 0.2rem; }
 }

@@ -49,4 +49,8 @@ footer > :enabled:hover { filter: brightness(1.08); }
   footer { gap: 0.3rem; }
   footer > * { padding-inline: 0.55rem; }
   .sticker { top: -2.4rem; width: 5rem; }
+
+  /* The buttons come before the advice, so that they stay in view with the grid and a long line. */
+  .under-long-line { gap: 0.4rem; margin-top: 0.4rem; padding-top: 0.5rem; }
+  .under-long-line p:not(.hint) { order: 1; }
 }
