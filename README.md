@@ -51,7 +51,7 @@ Besides the others' reasons, she writes **long lines**. One has at most six sent
 - From where you take over, no grid of hers can be finished by citing only each blank's own row and column.
 - **Thinking it through.** You can step through a long line's sentences, with its buttons or the up and down arrows. The board then highlights just the clues that the sentence names, takes the line's answer off, and pencils in what's been supposed or derived. A case's pencil is rubbed out when the case ends.
 - That's free and unsaved, and the same on the slip as on any long line. Challenging, ticking or leaving the line clears it. Its pencil is never judged, as a mark or as a number on the grid.
-- Two or three numbers that are penciled in one square are set apart. On a phone 390 by 800, the grid, a long line, its step buttons, "It follows" and "Challenge it" are all in view together.
+- Two or three numbers that are penciled in one square are set apart. On a phone 390 by 800, the grid, a long line, its step buttons, "It follows" and "Challenge it" are all in view together, with the note's advice below its buttons.
 
 ## What's proved
 
@@ -60,6 +60,7 @@ Besides the others' reasons, she writes **long lines**. One has at most six sent
 - **Thinking it through** changes nothing but which sentence is current, so it costs nothing and adds no move to save. There's a current sentence only while a line is being read, and changing lines clears it. A challenge begins with no marks and no pencil. The pencil is never among the numbers that the board is given for its cells. What the pencil shows is only tested.
 - **Challenging.** Until the slip is caught, marks on the blanks of a line that you've reached are upheld exactly when they're a counterexample, or a part of one that rules the answer out. A line that follows can't be caught.
 - **Finishing.** Once the slip is caught, a step on a blank that cites up to five of the puzzle's clues is written exactly when it follows, and is otherwise refused with a real counterexample. No number of yours disagrees with a solution of the printed puzzle, and a finished grid solves it.
+- **The red numbers.** The counterexample for a caught slip, or for a step of yours, keeps every mark and every number on the grid, and fills only the cited blanks and the step's cell. No other counterexample that keeps them has fewer repeats, so there are none if there needn't be. That it's the same one in whatever order you mark or cite is only tested.
 - **You can really make those moves.** The desk's actions can reach any line, mark any counterexample on the blanks that its clues touch, and ink any step that would be written.
 - **What you hand in is what's judged.** The desk passes on your marks or your step unchanged, and no other action catches the slip or writes a number.
 - **You can't get stuck.** Once the slip is caught, and until the grid is full, a hint sets up a step that needs only the right number, in whatever order you've worked.
@@ -72,7 +73,7 @@ Where the proofs stop:
 
 - They begin at `Desk.act`, and end at `scene_of`, `MarkBook.record` and `MarkBook.correct`. None covers a view, session.stet or the browser's storage.
 - They're about calls that return, so they don't rule out a panic or a slow search.
-- They rest on short definitions, such as those of a grid, a row and a column, and on the `spec fn`s, above all `obeys`, `keeps`, `is_counterexample` and `is_exception`. So the search for counterexamples is also tested against a brute-force model with its own version of the puzzle's rules, and the score against a plain tally of random games.
+- They rest on short definitions, such as those of a grid, a row and a column, and on the `spec fn`s, above all `obeys`, `keeps`, `is_counterexample`, `is_exception` and `is_repeat`. So the search for counterexamples is also tested against a brute-force model with its own version of the puzzle's rules, the red numbers against one with its own count of repeats, and the score against a plain tally of random games.
 
 ## What's only tested
 
@@ -82,6 +83,9 @@ Where the proofs stop:
 - The pupil's words. On all 240 sheets, each number that a sound short line rules out really is impossible, and together they leave just its answer. Those sentences are tested by examples. Every long line is read back from its words and judged afresh, and its length and clues are checked.
 - That the slip isn't given away: by the pupil's chatter or the note on all 240 sheets, and by how the lines are drawn on one.
 - The pencil of each long form, by examples, and that every long line can be stepped through and back. The verdict's words, on one sheet for each long slip.
+- That the note agrees with the red numbers. On all 240 sheets, the number that the verdict names is in every counterexample to the slip. What it says of a step of yours is tested by examples.
+- That the order of your clues doesn't change the red numbers, on random steps, and the order of your marks, on one sheet. The wait for them was measured by hand: of 40,000 steps with five clues on Otto's sheets, the slowest took about 30 ms as JavaScript.
+- The layout at 390 by 800, on Vera 1's first line and her three longest. Under the longest, a hint can push the buttons down out of view.
 - That replaying the saved moves gives the same marking, on random games.
 - Everything on the page: that the board draws what it's given, in the right ink, that clicks and keys reach the desk, what Enter does after a click or Tab, that holding it presses just once, saving, the pile's scores, what's said of practice and of an unreadable mark book, addresses, two tabs at once, and stepping through a long line, with the text that's offered to a screen reader. One sheet of each pupil's is played to the end. The handwritten numerals are tested to differ, but not to look like their numbers.
 
@@ -89,7 +93,7 @@ Where the proofs stop:
 
 | In site/src | |
 |-|-|
-| rules/ | The logic, with no vars or views. Start at step.stet, challenge.stet and homework.stet, and for long lines at sentence.stet and long.stet. author.stet writes the sheets, with vera.stet for hers, and changing how they do so changes what saved games and links refer to. |
+| rules/ | The logic, with no vars or views. Start at step.stet, challenge.stet and homework.stet, and for long lines at sentence.stet and long.stet. repeats.stet picks the red numbers. author.stet writes the sheets, with vera.stet for hers, and changing how they do so changes what saved games and links refer to. |
 | desk/ | What the player is in the middle of, and what the page should show and say, as plain values. playable.stet proves that the moves can be made. |
 | views/ | The HTML and SVG, each with its styles |
 | session.stet | The open sheet and the saved mark book |
