@@ -10,7 +10,12 @@ import ./tool { Tool }
 
 // There's a `standing_score` only during practice.
 pub view Note(desk: Desk, standing_score: Int?, next_sheet: Href, on.act: Action) {
-  <section class="note" class.setback={desk.is_setback()} class.under-long-line={desk.stage is :reading and not desk.sentences().is_empty()} aria-label="Your move">
+  <section
+    class="note"
+    class.setback={desk.is_setback()}
+    class.under-long-line={desk.stage is :reading and not desk.sentences().is_empty()}
+    aria-label="Your move"
+  >
     <h2>{heading(desk)}</h2>
     <p role="status">{guidance(desk)}</p>
     if standing_score is some(score) { <p class="practice">{on_practice(desk, score)}</p> }
