@@ -55,25 +55,27 @@ Besides the others' reasons, she writes **long lines**. One has at most six sent
 
 ## What's proved
 
-- **The homework.** Every line but the slip follows from the clues that it cites, and those are the puzzle's own. The slip has a counterexample. This is checked at run time, on every homework as it's made, by a search that's proved to miss no counterexample and to invent none.
-- **Long lines.** Every sentence of a long line that follows is true, and a long slip has exactly one that's false. This too is checked on every homework as it's made, by a search that's proved exact. It covers what the sentences mean, and putting that into words is only tested.
-- **Thinking it through** changes nothing but which sentence is current, so it costs nothing and adds no move to save. There's a current sentence only while a line is being read, and changing lines clears it. A challenge begins with no marks and no pencil. The pencil is never among the numbers that the board is given for its cells. What the pencil shows is only tested.
-- **Challenging.** Until the slip is caught, marks on the blanks of a line that you've reached are upheld exactly when they're a counterexample, or a part of one that rules the answer out. A line that follows can't be caught.
-- **Finishing.** Once the slip is caught, a step on a blank that cites up to five of the puzzle's clues is written exactly when it follows, and is otherwise refused with a real counterexample. No number of yours disagrees with a solution of the printed puzzle, and a finished grid solves it.
-- **The red numbers.** The counterexample for a caught slip, or for a step of yours, keeps every mark and every number on the grid, and fills only the cited blanks and the step's cell. No other counterexample that keeps them has fewer repeats, so there are none if there needn't be. That it's the same one in whatever order you mark or cite is only tested.
-- **You can really make those moves.** The desk's actions can reach any line, mark any counterexample on the blanks that its clues touch, and ink any step that would be written.
-- **What you hand in is what's judged.** The desk passes on your marks or your step unchanged, and no other action catches the slip or writes a number.
-- **You can't get stuck.** Once the slip is caught, and until the grid is full, a hint sets up a step that needs only the right number, in whatever order you've worked.
-- **The score** is as the rules above give it. No action costs more than one mark, only handing something in or taking a hint costs any, and none comes back unless you begin a finished sheet again. When a mistake costs a mark, the desk has the reason ready to show.
-- **The board is given** the right number for each cell, the cited clues to highlight (or the current sentence's), and just the blanks that you may pick. While there's room, it's given every clue to cite.
-- **The mark book** keeps a sheet's latest moves, and the score of its first finish. Recording a try never changes a score that's there, or the working that earned it, and leaves the other sheets alone. The try that's just been recorded counts as practice exactly when its sheet already had a score.
-- **A corrected score** is what the first try's saved moves earn. If they aren't a finished game, the score stays. Correcting it when a sheet is opened is only tested.
+- **The homework.** Every line but the slip follows from the clues that it cites, and those are the puzzle's own. The slip has a counterexample. This is checked on every homework as it's made, by a search that's proved to miss no counterexample and to invent none.
+- **Long lines.** Every sentence of a long line that follows is true, and a long slip has exactly one that's false. This too is checked on every homework, by a proved search.
+- **Thinking it through** changes only which sentence is current, so it's free and leaves nothing to save. Changing lines or challenging clears it, and its pencil never becomes a mark or a number on the grid.
+- **Challenging.** On a line that you've reached, your marks catch the slip exactly when they're a counterexample, or a part of one that rules the answer out. A line that follows can't be caught.
+- **Finishing.** Once the slip is caught, a step on a blank that cites up to five of the puzzle's clues is written exactly when it follows. No number of yours disagrees with a solution of the printed puzzle, and a finished grid solves it.
+- **The red numbers** are a counterexample to the slip, or to your step. They keep every mark and every number on the grid, and fill only the cited blanks and the step's cell. No other counterexample that keeps those has fewer repeats.
+- **You can really make those moves.** While reading, you can reach any line, and mark any counterexample on the blanks that its clues touch. While finishing, you can ink any step that would be written.
+- **What you hand in is what's judged.** Your marks or your step are passed on unchanged, and nothing else catches the slip or writes a number.
+- **A hint always leads on.** While you're finishing the grid, a hint sets up a step that needs only the right number, in whatever order you've worked.
+- **The score** is as the rules above give it. Only handing something in or taking a hint costs a mark, and never more than one. None comes back unless you begin a finished sheet again. A mistake that costs a mark always gets a verdict.
+- **The board is given** the right number for each cell, the cited clues to highlight (or the current sentence's), and just the blanks that you may pick. Until a step has five clues, it's given every clue to cite.
+- **The mark book** records a sheet's latest moves, and the score of its first finish. Recording a try never changes a score that's there, or the working that earned it, and leaves the other sheets alone. A try is recorded as practice exactly when its sheet already had a score.
+- **A corrected score** is what the first try's saved moves earn. If they aren't a finished game, the score stays.
 
 Where the proofs stop:
 
-- They begin at `Desk.act`, and end at `scene_of`, `MarkBook.record` and `MarkBook.correct`. None covers a view, session.stet or the browser's storage.
-- They're about calls that return, so they don't rule out a panic or a slow search.
-- They rest on short definitions, such as those of a grid, a row and a column, and on the `spec fn`s, above all `obeys`, `keeps`, `is_counterexample`, `is_exception` and `is_repeat`. So the search for counterexamples is also tested against a brute-force model with its own version of the puzzle's rules, the red numbers against one with its own count of repeats, and the score against a plain tally of random games.
+- **They don't cover the page itself:** clicks and keys, drawing, saving in the browser, and picking a game up again after a reload. In the code, they begin at `Desk.act`, and end at `scene_of`, `MarkBook.record` and `MarkBook.correct`.
+- **That you can't get stuck is only partly proved.** No claim says that "Finish the grid" takes you on from a caught slip, or that "Withdraw" and "Erase" work. Those are only tested.
+- **They don't cover words or pencil.** The pupil's wording, what a verdict or a hint says, which clue a failed challenge is said to break, and what the pencil shows are only tested.
+- **They don't rule out a crash or a slow search,** since they're about calls that return.
+- **They rest on short definitions,** such as those of a grid, a row and a column, and the `spec fn`s `obeys`, `keeps`, `is_counterexample`, `is_exception` and `is_repeat`. In case one of those is wrong, the search for counterexamples and the red numbers are also tested against brute-force models with their own definitions, and the score against a plain tally of random games.
 
 ## What's only tested
 
@@ -86,7 +88,8 @@ Where the proofs stop:
 - That the note agrees with the red numbers. On all 240 sheets, the number that the verdict names is in every counterexample to the slip. What it says of a step of yours is tested by examples.
 - That the order of your clues doesn't change the red numbers, on random steps, and the order of your marks, on one sheet. The wait for them was measured by hand: of 40,000 steps with five clues on Otto's sheets, the slowest took about 30 ms as JavaScript.
 - The layout at 390 by 800, on Vera 1's first line and her three longest. Under the longest, a hint can push the buttons down out of view.
-- That replaying the saved moves gives the same marking, on random games.
+- That replaying the saved moves gives the same marking, on random games, and that a stale score is corrected when its sheet is opened.
+- That a step that doesn't follow gets its red numbers again when you repeat it for free.
 - Everything on the page: that the board draws what it's given, in the right ink, that clicks and keys reach the desk, what Enter does after a click or Tab, that holding it presses just once, saving, the pile's scores, what's said of practice and of an unreadable mark book, addresses, two tabs at once, and stepping through a long line, with the text that's offered to a screen reader. One sheet of each pupil's is played to the end. The handwritten numerals are tested to differ, but not to look like their numbers.
 
 ## The code
