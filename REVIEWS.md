@@ -23,3 +23,29 @@ All of it was on the released page in Chromium, unless it says otherwise. The mo
 4. **A mistyped address opens another sheet without a word.** `?pupil=Vera&sheet=5` and `?pupil=vera&sheet=5.` both open the sheet that was last worked on. Only the name and number above the grid, and the changed address, show that it isn't the club's sheet.
 
 README.md warns that a hint can push the buttons out of view under Vera's longest lines. With a phone's scroll bar they stayed in view. With a desktop's, 3 pixels of them were cut off.
+
+## 2027-01-08, a second review, of 4e42f2f
+
+**No bug was found.** The code is the same as in the review above, and this one looks where that didn't.
+
+### What was tried
+
+All of it was on the released page in Chromium, with checks that share no code with the page. Phones were emulated, and no other browser or screen reader was tried.
+
+- **The words.** Each of the 11,293 sentences in the short lines was read off the page and checked against the board. Each short slip has exactly one that's wrong, and no other line has any. Every "Cites" list agrees with the highlights, and so do the pencil and the highlights at all 727 sentences of the long lines.
+- **The endings.** All 240 puzzles have just one solution, and the verdict's "happens to be right" or "wrong, too" agrees with it. Each was played to the end by hints.
+- **Every single mark on every slip,** 5,951 in all. Each verdict was right, each clue that was blamed was broken, and all 946 catches showed a counterexample with the number that the note names. The longest wait was 131 ms, on a busy machine.
+- **Upgrades.** Mark books were made on builds of 2dffb5b, b95489c and ba99305, and opened on today's with the same scores and grids. A tab that was left open on an old build didn't overwrite newer work.
+- **A full mark book,** of 240 finished sheets with practice on each, about 600 KB. A move took about 20 ms, or 120 ms with the processor slowed six times. It all survived a restart of the browser. A second unreadable book didn't replace the first one's kept text.
+- **Addresses and keys:** the site in a subfolder, extra and malformed parameters, Back to a cached page after another tab had played on, a game by keyboard alone, Caps Lock, the number pad, and Shift for digits.
+- **Screens:** nine sizes from 320 to 2,560 wide, at each stage of three sheets, with text at 16 and 24 pixels. With the larger text, the note can spill off the book at 821 to 1,024 wide, and at 320 a tap on the middle of a sign can miss it.
+
+### For the owner to decide
+
+These go with the four above, which are still open.
+
+1. **On a phone held sideways, thinking a line through can hide the sentence.** At 844 by 390, open Vera 2. "Think it through" is out of sight until you scroll inside the ruled page. Tap it, and the page says "1 of 4" and pencils D3, but that sentence is now off the top. With the step buttons in view, some sentence is hidden on 40 of the 167 long lines, and on 21 at 932 by 430. Vera's ticket asked that it fit a phone, but README.md promises only 390 by 800. None was hidden at 1,024 by 690, 1,280 by 585 or 1,366 by 625.
+2. **Tab to a blank and type, and the number goes in another blank.** On Pip 1, challenge line 5 with C, and press Tab, which puts the focus on B3. Type 3, and it's written in B2. Enter then hands that in, for 9/10. A blank that you've moved to with Tab has to be pressed first, and "How to mark" doesn't say so.
+3. **A hint while finishing throws away the step that you're on.** On Pip 1, after the catch, pick B2, choose 2, and press Hint. You pay a mark for a hint about A1, and the step on B2 is gone. If you're on A1 already, its number is rubbed out. Nothing on the page warns of it, and README.md's list of what drops pencil work doesn't name hints.
+4. **Some wordings give the slip away.** All 41 short lines that say "only if", or begin an "if" with the number, as in "If it's 3, it's greater than…", are slips. No sound line is put either way, so a member can catch those without looking at the grid. And of the 104 sentences like "B2 is greater than A2, so it can't be 1", 52 are in a slip, though just 1 line in 16 is one. Mending this would change the sheets.
+5. **In high-contrast mode the red numbers aren't red.** With forced colors, catch Vera 5's line 3 with a 3 in C2. The pupil's numbers and the counterexample's are all one color, though the note speaks of "the red numbers". Only a dashed border sets them apart.
