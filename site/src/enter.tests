@@ -1,8 +1,8 @@
 // What Enter does, after a click and after Tab.
 import test_tabs { BrowserTab, css, open_tab }
 import ./player {
-  board_in, catch_the_slip, enabled_controls, heading, highlights_just, press_each, put, score,
-  tick,
+  board_in, catch_the_slip, enabled_controls, heading, highlights_just, move_to, press_each, put,
+  score, tick,
 }
 
 with test_tabs
@@ -44,15 +44,6 @@ test "Enter after a click on a clue does nothing while the step has no number" {
   tab.click("column A")
   tab.press("enter")
   expect heading(tab) == "What goes in A1, and why?" and highlights_just(tab, ["row 1"])
-}
-
-fn move_to(tab: BrowserTab, control: Str, key: Str) {
-  for _ in 0..40 {
-    tab.press(key)
-    if tab.is_focused(control) { return }
-  }
-
-  panic("{key} never reached {control}")
 }
 
 test "Enter presses a clue or Hint that was reached with Tab" {

@@ -49,6 +49,15 @@ pub fn press_each(tab: BrowserTab, keys: Str) {
   for key in keys.split(' ') { tab.press(key) }
 }
 
+pub fn move_to(tab: BrowserTab, control: Str, key: Str) {
+  for _ in 0..40 {
+    tab.press(key)
+    if tab.is_focused(control) { return }
+  }
+
+  panic("{key} never reached {control}")
+}
+
 pub fn heading(tab: BrowserTab) -> Text { tab.texts(css(".note h2")).join("") }
 
 pub fn status(tab: BrowserTab) -> Text { tab.texts(css(".note [role='status']")).join("") }
