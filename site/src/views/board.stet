@@ -1,5 +1,7 @@
 // The puzzle. Cells take the even tracks of a CSS grid, and signs and dots the tracks between them.
+import widgets/shortcuts
 import ../desk/desk { Action }
+import ../desk/keys { typing_commands }
 import ../desk/scene { Scene, Square }
 import ../rules/clue { Clue }
 import ../rules/grid { Cell, Digit, Side, column_letter }
@@ -10,7 +12,7 @@ import ./tool { Tool }
 pub view Board(side: Side, clues: [Clue], scene: Scene, on.act: Action) {
   <div class="board side-{side}" role="group" aria-label="The grid">
     for square in scene.squares {
-      <Tile square={square} scene={scene} on.act={on.act(value)}/>
+      <Tile square={square} side={side} scene={scene} on.act={on.act(value)}/>
     }
     for i, clue in clues key i {
       if scene.cited.has(clue) {
@@ -23,7 +25,9 @@ pub view Board(side: Side, clues: [Clue], scene: Scene, on.act: Action) {
 
 fn track(position: Int) -> Int { 2 * position + 2 }
 
-view Tile(square: Square, scene: Scene, on.act: Action) {
+view Tile(square: Square, side: Side, scene: Scene, on.act: Action) {
+  var listener = shortcuts.Listener()
+
   live has_cursor = scene.cursor == square.cell
   live jotted = scene.pencil.first_where(jotting => jotting.cell == square.cell)?.digits else []
 
@@ -31,6 +35,14 @@ view Tile(square: Square, scene: Scene, on.act: Action) {
   fn press_enter(key: KeyEvent) {
     if key.repeat { return }
     on.act(if @has_cursor { :submit } else { :select(square.cell) })
+  }
+
+  // Tab brings the focus here without the cursor, so the square is picked before it's typed in.
+  fn type_here(key: KeyEvent) {
+    action = @listener.press(key, typing_commands(side)) else return
+    key.stop_propagation()
+    on.act(:select(square.cell))
+    on.act(action)
   }
 
   <button
@@ -43,6 +55,7 @@ view Tile(square: Square, scene: Scene, on.act: Action) {
     aria-current={if @has_cursor { "true" }}
     disabled={not scene.open.has(square.cell)}
     on.click={on.act(:select(square.cell))}
+    on.keydown={type_here(event)}
     on.keydown.enter.prevent={press_enter(event)}
   >
     if square.digit is some(digit) {
