@@ -1,13 +1,14 @@
 // What Enter does, after a click and after Tab.
-import test_tabs { BrowserTab, css, open_tab }
+import test_tabs { css, open_tab }
+import ./presses {
+  Gesture, after, challenging, choosing, drafting, hint, point_at_hint, press_on,
+}
 import ./player {
   board_in, catch_the_slip, enabled_controls, heading, highlights_just, move_to, press_each, put,
   score, tick,
 }
 
 with test_tabs
-
-const hint = "Hint, for one mark"
 
 test "Enter after a click on Hint doesn't buy another" {
   tab = open_tab("/")
@@ -58,24 +59,6 @@ test "Enter presses a clue or Hint that was reached with Tab" {
   expect score(tab) == "9/10" and tab.count(css(".hint")) == 1
 }
 
-// The keys that reach each stage. The marks and the step are right, and ready to hand in.
-const challenging = "right right right right c 1"
-const choosing = "{challenging} enter enter"
-const drafting = "{choosing} right 1"
-
-fn after(keys: Str, browser: Str = "tab") -> BrowserTab {
-  tab = open_tab("/", browser: browser)
-  press_each(tab, keys)
-  tab
-}
-
-// Unlike `click`, this will press a control that's disabled.
-fn press_on(tab: BrowserTab, control: Str) {
-  tab.hover(control)
-  tab.pointer_down()
-  tab.pointer_up()
-}
-
 test "whatever was clicked, Enter does just what the button that hands in would, even if held" {
   set_time_limit(120s)
   (keys, button) = each((challenging, "Make my case"), (drafting, "Ink it in"))
@@ -97,22 +80,7 @@ test "whatever was clicked, Enter does just what the button that hands in would,
 test "however a pointer leaves the focus on Hint, and at any stage, Enter costs nothing" {
   set_time_limit(120s)
   tab = after(each("right", "c", choosing, "{choosing} left"))
-  match each("click", "tap", "right click", "slide off", "keyboard first") {
-    "click" => tab.click(hint)
-    "tap" => tab.tap(hint)
-    "right click" => tab.right_click(hint)
-    "slide off" => {
-      tab.hover(hint)
-      tab.pointer_down()
-      tab.hover(css(".note h2"))
-      tab.pointer_up()
-    }
-    else => {
-      tab.focus(hint)
-      tab.click(hint)
-    }
-  }
-
+  point_at_hint(tab, each(Gesture.all))
   before = tab.screen()
   press_each(tab, "enter shift+enter enter")
   expect tab.screen() == before
