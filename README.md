@@ -30,6 +30,7 @@ The brief leaves these open, and this is how they're settled:
 - **The first score stands.** The pile, its gold stars and its tally show only each sheet's first finish, and nothing on a later try changes that, in any tab. If it isn't what the working that earned it now gives, it's corrected when the sheet is opened.
 - Every later try is practice, which starts from 10 and is judged, saved and resumed like the first. The page says so, gives the score that stands, and awards no gold star. In a mark book from before there was practice, the score that's there counts as the first.
 - **Enter hands in** a challenge or a step after a click on a blank, a number, a clue or Hint, or while no control has the focus, and does nothing if it isn't ready. After a click on Hint it never buys a hint. It presses a control that you've moved to with Tab.
+- **Space does nothing after a click on Hint,** so it neither buys a hint nor hands anything in. It presses a control that you've moved to with Tab, Hint included.
 - **A typed number goes in the blank that has the focus,** if one has. Typing it, or Backspace, picks that blank first, as a click would. Tab alone picks nothing, and a number that's too big for the grid does nothing.
 - **Pencil work isn't saved.** Marks or a step that haven't been handed in are dropped by a reload, by opening another sheet, by a move on the same sheet in another tab, or, for a step, by picking another cell.
 - **A mark book that can't be read** is never replaced without a word. The page says that it has started a new one, until you dismiss that or leave. The old text stays in the browser, under "mark-book.unread".

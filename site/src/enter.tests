@@ -1,8 +1,6 @@
 // What Enter does, after a click and after Tab.
 import test_tabs { css, open_tab }
-import ./presses {
-  Gesture, after, challenging, choosing, drafting, hint, point_at_hint, press_on,
-}
+import ./presses { Gesture, after, challenging, choosing, drafting, hint, point_at_hint, press_on }
 import ./player {
   board_in, catch_the_slip, enabled_controls, heading, highlights_just, move_to, press_each, put,
   score, tick,

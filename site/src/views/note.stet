@@ -43,6 +43,7 @@ pub view Note(desk: Desk, standing_score: Int?, next_sheet: Href, on.act: Action
         <Tool
           class="end"
           aria-label="Hint, for one mark"
+          costs_a_mark
           on.click={if event.click_count <= 1 { on.act(:hint) }}
           on.hand_in={on.act(:submit)}
         >
