@@ -37,6 +37,28 @@ test "a right number is refused with a counterexample until its sign is cited" {
   expect heading(tab) == "Finish the grid: 6 to go"
 }
 
+test "the note says whether a refused step's clues rule its number out, or allow another too" {
+  tab = after_the_slip()
+  ink(tab, "A1", 3)
+  expect status(tab)
+    == "That doesn't follow: your clues rule out A1 = 3, and allow A1 = 1, as shown in red. "
+      + "No other clue counts. Think again."
+
+  // No clue is broken on the spot, but B2 would have to be less than 1.
+  put(tab, "A2", 1)
+  tab.click("B2 < A2")
+  tab.click("Ink it in")
+  expect status(tab)
+    == "That doesn't follow: your clues rule out A2 = 1, and allow A2 = 4, as shown in red. "
+      + "No other clue counts. Think again."
+
+  ink(tab, "B2", 2)
+  expect status(tab)
+    == "That doesn't follow: your clues also allow B2 = 1, as shown in red. "
+      + "No other clue counts. Cite others, or think again."
+  expect score(tab) == "7/10"
+}
+
 test "a wrong number is never written, and the report counts each kind of mistake" {
   tab = open_tab("/")
   challenge_with(tab, "B1", 1)
