@@ -1,8 +1,10 @@
 // What the sticky note says.
 import ../rules/clue { Clue }
+import ../rules/grid { Grid }
 import ../rules/homework { Homework }
 import ../rules/lists { have_same_items }
 import ../rules/marking { full_marks }
+import ../rules/search { is_completion }
 import ../rules/step { Step, max_cites }
 import ../rules/wording { listed, named, sentences }
 import ./attempt { Attempt }
@@ -22,7 +24,23 @@ pub fn heading(desk: Desk) -> Text {
   }
 }
 
+// The step's clues can all be obeyed with the player's own number in its cell.
+spec fn allows_own_number(draft: Draft, grid: Grid) -> Bool {
+  any filling: Grid {
+    is_completion(filling, grid, draft.cites) and filling.at(draft.cell) == draft.digit
+  }
+}
+
 pub fn guidance(desk: Desk) -> Text {
+  // A refused step is told "also" if its clues allow its number, and "rule out" if they don't.
+  claim if desk.stage is :drafting(draft) and draft.rebuttal is not none {
+    if allows_own_number(draft, desk.marking.correction.grid) {
+      result.starts_with("That doesn't follow: your clues also allow ")
+    } else {
+      result.starts_with("That doesn't follow: your clues rule out ")
+    }
+  }
+
   homework = desk.marking.homework
   match desk.stage {
     :reading if desk.sentence is not none =>
