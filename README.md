@@ -24,6 +24,7 @@ The brief leaves these open, and this is how they're settled:
 - You needn't mark a whole counterexample. If your marks rule the pupil's answer out and can be completed, the page fills in the rest.
 - **The red numbers don't repeat, if that can be helped.** A repeat is a number of the page's choosing that shows twice in a row or column, cited or not, counting everything on the board. Some counterexamples can't do without one, and then the page picks one with the fewest. Two red numbers that match are two repeats, and a mark of yours is never one.
 - The page fills just the blanks that the cited clues touch, and the step's own cell. It never changes a mark or a number that's on the grid, and uncited signs and dots have no say. The same marks, or the same step, always get the same red numbers, in whatever order the marks are made or the clues cited. The note names only a number that the board shows.
+- **The note on a refused step** names the red number in its cell. It says that your clues "also" allow that only if they allow your number too, and otherwise that they rule yours out. Either way it adds that no other clue counts, which is all that's said of a repeat.
 - The lines after the slip follow too, taking its number as given. If that number is wrong, the pupil ends up stuck.
 - A step can cite at most five clues, or citing everything would justify any right answer.
 - You start with 10 marks. A failed challenge, an unsound step or a hint costs one, down to 0. Repeating the same one costs nothing more, in whatever order its marks are made or its clues cited. Ticks are never judged, and marks that leave the answer possible cost nothing.
@@ -63,6 +64,7 @@ Besides the others' reasons, she writes **long lines**. One has at most six sent
 - **Challenging.** On a line that you've reached, your marks catch the slip exactly when they're a counterexample, or a part of one that rules the answer out. A line that follows can't be caught.
 - **Finishing.** Once the slip is caught, a step on a blank that cites up to five of the puzzle's clues is written exactly when it follows. No number of yours disagrees with a solution of the printed puzzle, and a finished grid solves it.
 - **The red numbers** are a counterexample to the slip, or to your step. They keep every mark and every number on the grid, and fill only the cited blanks and the step's cell. No other counterexample that keeps those has fewer repeats.
+- **The note on a refused step** begins by saying that your clues "also allow" a number if they can all be obeyed with yours in its cell, and that they "rule out" one if they can't. Which numbers it then names is only tested.
 - **You can really make those moves.** While reading, you can reach any line, and mark any counterexample on the blanks that its clues touch. While finishing, you can ink any step that would be written.
 - **What you hand in is what's judged.** Your marks or your step are passed on unchanged, and nothing else catches the slip or writes a number.
 - **A hint always leads on.** While you're finishing the grid, a hint sets up a step that needs only the right number, in whatever order you've worked.
@@ -75,7 +77,7 @@ Where the proofs stop:
 
 - **They don't cover the page itself:** clicks and keys, drawing, saving in the browser, and picking a game up again after a reload. In the code, they begin at `Desk.act`, and end at `scene_of`, `MarkBook.record` and `MarkBook.correct`.
 - **That you can't get stuck is only partly proved.** No claim says that "Finish the grid" takes you on from a caught slip, or that "Withdraw" and "Erase" work. Those are only tested.
-- **They don't cover words or pencil.** The pupil's wording, what a verdict or a hint says, which clue a failed challenge is said to break, and what the pencil shows are only tested.
+- **They don't cover words or pencil.** Apart from how the note on a refused step begins, the pupil's wording, what a verdict or a hint says, which clue a failed challenge is said to break, and what the pencil shows are only tested.
 - **They don't rule out a crash or a slow search,** since they're about calls that return.
 - **They rest on short definitions,** such as those of a grid, a row and a column, and the `spec fn`s `obeys`, `keeps`, `is_counterexample`, `is_exception` and `is_repeat`. In case one of those is wrong, the search for counterexamples and the red numbers are also tested against brute-force models with their own definitions, and the score against a plain tally of random games.
 
@@ -87,7 +89,7 @@ Where the proofs stop:
 - The pupil's words. On all 240 sheets, each number that a sound short line rules out really is impossible, and together they leave just its answer. Those sentences are tested by examples. Every long line is read back from its words and judged afresh, and its length and clues are checked.
 - That the slip isn't given away: by the pupil's chatter or the note on all 240 sheets, and by how the lines are drawn on one.
 - The pencil of each long form, by examples, and that every long line can be stepped through and back. The verdict's words, on one sheet for each long slip.
-- That the note agrees with the red numbers. On all 240 sheets, the number that the verdict names is in every counterexample to the slip. What it says of a step of yours is tested by examples.
+- That the note agrees with the red numbers. On all 240 sheets, the number that the verdict names is in every counterexample to the slip. What it says of a step of yours is tested on random steps, against a brute-force model.
 - That the order of your clues doesn't change the red numbers, on random steps, and the order of your marks, on one sheet. The wait for them was measured by hand: of 40,000 steps with five clues on Otto's sheets, the slowest took about 30 ms as JavaScript.
 - The layout at 390 by 800, on Vera 1's first line and her three longest. Under the longest, a hint can push the buttons down out of view.
 - That replaying the saved moves gives the same marking, on random games, and that a stale score is corrected when its sheet is opened.

@@ -4,7 +4,7 @@ import ../rules/grid { Grid }
 import ../rules/homework { Homework }
 import ../rules/lists { have_same_items }
 import ../rules/marking { full_marks }
-import ../rules/search { is_completion }
+import ../rules/search { is_completion, suppose }
 import ../rules/step { Step, max_cites }
 import ../rules/wording { listed, named, sentences }
 import ./attempt { Attempt }
@@ -54,7 +54,7 @@ pub fn guidance(desk: Desk) -> Text {
     :challenging(attempt) => on_attempt(attempt, desk.step())
     :caught(_) => "{diagnosis(homework)} {luck(homework)}"
     :choosing => "Pick any blank that you can prove. Your steps have to follow, too."
-    :drafting(draft) => on_draft(draft)
+    :drafting(draft) => on_draft(draft, desk.marking.correction.grid)
     :finished => "Line {desk.line + 1} had {homework.slip.kind.label}. Now every number is earned."
   }
 }
@@ -111,10 +111,15 @@ fn on_attempt(attempt: Attempt, step: Step) -> Text {
   }
 }
 
-fn on_draft(draft: Draft) -> Text {
-  if draft.rebuttal is some(filling) and filling.at(draft.cell) is some(other) {
-    "That doesn't follow: your clues also allow {draft.cell.label()} = {other}, as shown in red. "
-      + "Cite others, or think again."
+fn on_draft(draft: Draft, grid: Grid) -> Text {
+  if draft.digit is some(own) and draft.rebuttal?.at(draft.cell) is some(red) {
+    cell = draft.cell.label()
+    allowed = "allow {cell} = {red}, as shown in red. No other clue counts."
+    if suppose(grid, draft.cites, draft.cell, own) is none {
+      "That doesn't follow: your clues rule out {cell} = {own}, and {allowed} Think again."
+    } else {
+      "That doesn't follow: your clues also {allowed} Cite others, or think again."
+    }
   } else if draft.cites.size == max_cites {
     "A step can cite only {max_cites} clues. Drop one to cite another."
   } else {
