@@ -114,3 +114,36 @@ test "three hints make 7/10, which stands through practice and a reload" {
   tab.click("Homework pile")
   expect tab.is_visible("Sheet 12 7/10")
 }
+
+test "a number that Vera left out may not catch her alone, and the note says how to go on" {
+  tab = open_tab("/?pupil=vera&sheet=10")
+  tick(tab, 3)
+  challenge_with(tab, "C1", 5)
+  expect status(tab)
+    == "Your marks obey the cited clues and cost nothing, but B1 could still be 1. "
+      + "Add or change a mark to rule that out."
+  put(tab, "B1", 4)
+  tab.click("Make my case")
+  expect heading(tab).starts_with("Caught") and score(tab) == "10/10"
+}
+
+test "a line of Vera's that follows gets the same words for marks that leave its answer possible" {
+  tab = open_tab("/?pupil=vera&sheet=1")
+  challenge_with(tab, "D3", 2)
+  expect status(tab)
+    == "Your marks obey the cited clues and cost nothing, but D1 could still be 5. "
+      + "Add or change a mark to rule that out."
+  expect score(tab) == "10/10"
+}
+
+test "the help says that marks must rule out the answer, which a left-out number may not do" {
+  tab = open_tab("/")
+  tab.click("How to mark")
+  help = css(".popup")
+  expect tab.has_text(help, "Your marks must obey the cited clues, and rule out the line's answer.")
+  expect tab.has_text(
+    help,
+    "The number that one of Vera's sentences left out may not do that alone.",
+  )
+  expect not tab.has_text(help, "will do")
+}
