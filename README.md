@@ -22,6 +22,7 @@ A **counterexample** to a step keeps the numbers already on the grid, fills the 
 The brief leaves these open, and this is how they're settled:
 
 - You needn't mark a whole counterexample. If your marks rule the pupil's answer out and can be completed, the page fills in the rest.
+- If your marks leave the answer possible, the note says that they obey the cited clues and cost nothing, and to add or change a mark. It's worded alike on every line, sound or not.
 - **The red numbers don't repeat, if that can be helped.** A repeat is a number of the page's choosing that shows twice in a row or column, cited or not, counting everything on the board. Some counterexamples can't do without one, and then the page picks one with the fewest. Two red numbers that match are two repeats, and a mark of yours is never one.
 - The page fills just the blanks that the cited clues touch, and the step's own cell. It never changes a mark or a number that's on the grid, and uncited signs and dots have no say. The same marks, or the same step, always get the same red numbers, in whatever order the marks are made or the clues cited. The note names only a number that the board shows.
 - **The note on a refused step** names the red number in its cell. It says that your clues "also" allow that only if they allow your number too, and otherwise that they rule yours out. Either way it adds that no other clue counts, which is all that's said of a repeat.
@@ -89,6 +90,7 @@ Where the proofs stop:
 - The pupil's words. On all 240 sheets, each number that a sound short line rules out really is impossible, and together they leave just its answer. Those sentences are tested by examples. Every long line is read back from its words and judged afresh, and its length and clues are checked.
 - That the slip isn't given away: by the pupil's chatter or the note on all 240 sheets, and by how the lines are drawn on one.
 - The pencil of each long form, by examples, and that every long line can be stepped through and back. The verdict's words, on one sheet for each long slip.
+- What's said of marks that leave the answer possible, on random lines against a brute-force model, and that taking its advice catches each of Vera's long slips.
 - That the note agrees with the red numbers. On all 240 sheets, the number that the verdict names is in every counterexample to the slip. What it says of a step of yours is tested on random steps, against a brute-force model.
 - That the order of your clues doesn't change the red numbers, on random steps, and the order of your marks, on one sheet. The wait for them was measured by hand: of 40,000 steps with five clues on Otto's sheets, the slowest took about 30 ms as JavaScript.
 - The layout at 390 by 800, on Vera 1's first line and her three longest. Under the longest, a hint can push the buttons down out of view.

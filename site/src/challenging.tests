@@ -46,7 +46,9 @@ test "marks that leave the answer possible cost nothing" {
   tab = open_tab("/")
   tick(tab, 4)
   challenge_with(tab, "A2", 4)
-  expect status(tab) == "With those marks, B2 could still be 2. Rule that out."
+  expect status(tab)
+    == "Your marks obey the cited clues and cost nothing, but B2 could still be 2. "
+      + "Add or change a mark to rule that out."
   expect score(tab) == "10/10"
 }
 

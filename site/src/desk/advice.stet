@@ -105,7 +105,9 @@ fn on_attempt(attempt: Attempt, step: Step) -> Text {
     some(:dead_end) =>
       "That's no counterexample: the other highlighted blanks can't then be filled without "
         + "breaking a cited clue."
-    some(:inconclusive) => "With those marks, {cell} could still be {step.digit}. Rule that out."
+    some(:inconclusive) =>
+      "Your marks obey the cited clues and cost nothing, but {cell} could still be {step.digit}. "
+        + "Add or change a mark to rule that out."
     else => "Show that {cell} needn't be {step.digit}. Mark another number there, or put the "
       + "{step.digit} somewhere else, without breaking a highlighted clue."
   }

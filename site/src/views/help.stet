@@ -15,7 +15,9 @@ pub view Help(on.close) {
       <li><b>"Read"</b>" each line, and tick it if it follows. You can always turn back."</li>
       <li>
         <b>"Challenge"</b>" the slip, and mark a possibility that it missed. "
-        "Any that obeys the cited clues will do, and one number is enough."
+        "Your marks must obey the cited clues, and rule out the line's answer. "
+        "The number that one of Vera's sentences left out may not do that alone. "
+        "You needn't fill every blank."
       </li>
       <li>
         <b>"Finish"</b>" the grid from there. Cite up to {max_cites} clues for each number, "
