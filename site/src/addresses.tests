@@ -1,0 +1,39 @@
+// Which sheet an address opens, and what's said if it names none.
+import test_tabs { BrowserTab, css, open_tab, role }
+import ./player { heading, tick }
+
+with test_tabs
+
+const message = "That address named no sheet. This is Marnie's sheet 8."
+
+fn after_marnie_8(address: Str) -> BrowserTab {
+  tab = open_tab("/?pupil=marnie&sheet=8")
+  tick(tab, 2)
+  tab.visit(address)
+  tab
+}
+
+fn sheet_shown(tab: BrowserTab) -> Text { tab.texts(css(".label dd:not(.score)")).join(" ") }
+
+fn alerts(tab: BrowserTab) -> List<Text> { tab.texts(role(:alert)) }
+
+test "capitals in a pupil's name don't matter, and an address needn't give a sheet at all" {
+  (address, sheet) =
+    each(("/?pupil=Vera&sheet=5", "Vera 5"), ("/", "Marnie 8"), ("/?from=club", "Marnie 8"))
+  tab = after_marnie_8(address)
+  expect sheet_shown(tab) == sheet and alerts(tab).is_empty()
+}
+
+test "a mistyped address opens the last sheet as it was left, and says so until another is opened" {
+  tab = after_marnie_8(
+    each("/?pupil=vera&sheet=61", "/?pupil=vera&sheet=5.", "/?pupil=verra&sheet=5", "/?pupil=vera")
+  )
+  expect sheet_shown(tab) == "Marnie 8" and heading(tab).starts_with("Does line 3 of")
+  expect alerts(tab) == [message]
+  tick(tab, 1)
+  expect alerts(tab) == [message]
+  tab.click("Homework pile")
+  tab.click("Pip 4×4")
+  tab.click("Sheet 1")
+  expect sheet_shown(tab) == "Pip 1" and alerts(tab).is_empty()
+}
