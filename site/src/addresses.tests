@@ -37,3 +37,32 @@ test "a mistyped address opens the last sheet as it was left, and says so until 
   tab.click("Sheet 1")
   expect sheet_shown(tab) == "Pip 1" and alerts(tab).is_empty()
 }
+
+// Each part of an address comes with what it names, if anything.
+test "an address with a pupil or a sheet opens just what it names, or says that it names none" {
+  set_time_limit(120s)
+  (pupil, name) = each(
+    ("", none),
+    ("&pupil=pip", some("Pip")),
+    ("&pupil=oTTO", some("Otto")),
+    ("&pupil=", none),
+    ("&pupil=ver", none),
+    ("&pupil=vera%20", none),
+  )
+  (sheet, number) = each(
+    ("", none),
+    ("&sheet=1", some(1)),
+    ("&sheet=60", some(60)),
+    ("&sheet=", none),
+    ("&sheet=0", none),
+    ("&sheet=5th", none),
+    ("&sheet=99999999999999999999", none),
+  )
+  tab = after_marnie_8("/?from=club{sheet}{pupil}")
+  if name is some(title) and number is some(n) {
+    expect sheet_shown(tab) == "{title} {n}" and alerts(tab).is_empty()
+  } else {
+    expect sheet_shown(tab) == "Marnie 8" and tab.address() == "/?pupil=marnie&sheet=8"
+    expect alerts(tab).has(message) == (pupil != "" or sheet != "")
+  }
+}
