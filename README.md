@@ -35,6 +35,7 @@ The brief leaves these open, and this is how they're settled:
 - **Space does nothing after a click on Hint,** so it neither buys a hint nor hands anything in. It presses a control that you've moved to with Tab, Hint included.
 - **A typed number goes in the blank that has the focus,** if one has. Typing it, or Backspace, picks that blank first, as a click would. Tab alone picks nothing, and a number that's too big for the grid does nothing.
 - **Pencil work isn't saved.** Marks or a step that haven't been handed in are dropped by a reload, by opening another sheet, by a move on the same sheet in another tab, or, for a step, by picking another cell.
+- **An address** may have capitals in the pupil's name, and no other guess is made. If it gives a pupil or a sheet, even an empty one, but names no real sheet, the page opens the one that you last worked on, and says so. That stays until you dismiss it, reload or open another sheet, beside any message about the mark book. An address that gives neither gets no message.
 - **A mark book that can't be read** is never replaced without a word. The page says that it has started a new one, until you dismiss that or leave. The old text stays in the browser, under "mark-book.unread".
 
 ### Vera
@@ -110,6 +111,6 @@ Where the proofs stop:
 It uses Stet's look, icons, dialog, tabs and shortcuts. It leaves out these parts:
 
 - extra/data_table, since the board has signs between its cells and isn't rows of records.
-- Toasts and tooltips, since a verdict has to stay in view while you study it, on a phone too. A toast about an unreadable mark book would cover the board or the note's buttons until it was dismissed.
+- Toasts and tooltips, since a verdict has to stay in view while you study it, on a phone too. A toast about an unreadable mark book or a mistyped address would cover the board or the note's buttons until it was dismissed.
 - extra/undo, since only sound steps are ever written.
 - The shortcuts' help sheet, which gives each key a row of its own. The help groups them instead.

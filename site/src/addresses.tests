@@ -1,6 +1,6 @@
 // Which sheet an address opens, and what's said if it names none.
-import test_tabs { BrowserTab, css, open_tab, role }
-import ./player { heading, tick }
+import test_tabs { BrowserTab, css, open_tab, role, wait }
+import ./player { catch_the_slip, challenge_with, finish_the_grid, heading, tick }
 
 with test_tabs
 
@@ -65,4 +65,62 @@ test "an address with a pupil or a sheet opens just what it names, or says that 
     expect sheet_shown(tab) == "Marnie 8" and tab.address() == "/?pupil=marnie&sheet=8"
     expect alerts(tab).has(message) == (pupil != "" or sheet != "")
   }
+}
+
+test "the message stays until it's dismissed or the page is reloaded, and Back doesn't revive it" {
+  tab = after_marnie_8("/?pupil=vera")
+  wait(1h)
+  tab.click("Homework pile")
+  tab.click("Sheet 8 begun")
+  expect alerts(tab) == [message]
+  match each("dismiss", "reload", "leave and go back") {
+    "dismiss" => tab.click("Dismiss the message about the address")
+    "reload" => tab.reload()
+    else => {
+      tab.click("Homework pile")
+      tab.click("Sheet 9")
+      tab.back()
+    }
+  }
+
+  tick(tab, 1)
+  expect sheet_shown(tab) == "Marnie 8" and alerts(tab).is_empty()
+}
+
+test "the message and the one about an unreadable mark book both show, and are dismissed apart" {
+  loss = "Your saved marking couldn't be read, so a new mark book has been started."
+  bad_address = "That address named no sheet. This is Pip's sheet 1."
+  tab = open_tab("/")
+  tab.store(:local, "mark-book", "not a mark book")
+  tab.visit("/?pupil=verra&sheet=5")
+  expect alerts(tab) == [loss, bad_address]
+  (button, left) =
+    each(("Dismiss this message", bad_address), ("Dismiss the message about the address", loss))
+  tab.click(button)
+  expect alerts(tab) == [left]
+}
+
+// A caught or finished sheet gives the focus to a button far down the page.
+test "the message is in view on a small screen, at whatever stage the sheet opens" {
+  set_time_limit(120s)
+  tab = open_tab("/")
+  (width, height) = each((360, 560), (844, 390))
+  tab.resize(width, height)
+  match each("reading", "caught", "finished") {
+    "reading" => tick(tab, 10)
+    "caught" => {
+      tick(tab, 4)
+      challenge_with(tab, "B2", 1)
+    }
+    else => {
+      catch_the_slip(tab)
+      finish_the_grid(tab)
+    }
+  }
+
+  tab.visit("/?pupil=vera")
+  wait(1s)
+  notice = tab.bounding_box(css("#bad-address"))
+  expect -1.0 < notice.y and notice.y + notice.height <= tab.bounding_box(css(".book")).y
+  expect not tab.overflows_horizontally(css("html"))
 }

@@ -5,7 +5,7 @@ import ./desk/keys { commands_for }
 import ./session
 import ./views/book { Book }
 import ./views/help { Help }
-import ./views/loss { Loss }
+import ./views/notice { Notice }
 import ./views/pile { Pile }
 import ./views/tool { note_tab_press }
 
@@ -44,7 +44,21 @@ view Page() {
         <Icon name={icons.circle_help}/><span class="wide-only">"How to mark"</span>
       </button>
     </header>
-    if session.shows_loss { <Loss on.dismiss={session.dismiss_loss()}/> }
+    if session.shows_loss {
+      <Notice id="loss" dismiss_label="Dismiss this message" on.dismiss={session.dismiss_loss()}>
+        "Your saved marking couldn't be read, so a new mark book has been started."
+      </Notice>
+    }
+    if session.shows_bad_address {
+      <Notice
+        id="bad-address"
+        dismiss_label="Dismiss the message about the address"
+        on.dismiss={session.dismiss_bad_address()}
+      >
+        "That address named no sheet. "
+        "This is {session.open_sheet.pupil.title}'s sheet {session.open_sheet.number}."
+      </Notice>
+    }
     <Book
       sheet={session.open_sheet}
       desk={session.open_desk}

@@ -1,7 +1,7 @@
 // The page's state: the sheet that's open, and the mark book in which each move is saved.
 import router
 import storage
-import ./address { addressed_sheet, link_to }
+import ./address { addressed_sheet, is_mistyped, link_to }
 import ./desk/desk { Action, Desk }
 import ./desk/mark_book { MarkBook, read_mark_book }
 import ./rules/author { homework_for }
@@ -19,6 +19,9 @@ pub live standing_score = @saved.entry(@open_sheet).standing_score(@open_desk.ma
 // Whether the player is being told that the mark book couldn't be read.
 pub var shows_loss = false
 
+// Whether the player is being told that the address named no sheet.
+pub var shows_bad_address = false
+
 fn resumed(sheet: Sheet, book: MarkBook) -> Desk {
   Desk(Marking.replayed(homework_for(sheet), book.entry(sheet).latest_moves()))
 }
@@ -26,10 +29,12 @@ fn resumed(sheet: Sheet, book: MarkBook) -> Desk {
 task follow_address {
   restart on addressed_sheet()
 
+  if is_mistyped() { @shows_bad_address = true }
   wanted = addressed_sheet() else return router.replace(link_to(@open_sheet))
   if wanted != @open_sheet {
     @open_sheet = wanted
     @open_desk = resumed(wanted, @saved)
+    @shows_bad_address = false
   }
 
   // The pile shows the score that was saved, which may have counted moves that no longer do.
@@ -39,6 +44,8 @@ task follow_address {
     @slot.change(book => book.correct(wanted, homework))
   }
 }
+
+pub fn dismiss_bad_address() { @shows_bad_address = false }
 
 // Another tab may have the same sheet open. What's saved can have moves that no longer count, so
 // it's replayed before it's compared.
