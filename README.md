@@ -34,7 +34,7 @@ The brief leaves these open, and this is how they're settled:
 - **Enter hands in** a challenge or a step after a click on a blank, a number, a clue or Hint, or while no control has the focus, and does nothing if it isn't ready. After a click on Hint it never buys a hint. It presses a control that you've moved to with Tab.
 - **Space does nothing after a click on Hint,** so it neither buys a hint nor hands anything in. It presses a control that you've moved to with Tab, Hint included.
 - **A typed number goes in the blank that has the focus,** if one has. Typing it, or Backspace, picks that blank first, as a click would. Tab alone picks nothing, and a number that's too big for the grid does nothing.
-- **Pencil work isn't saved.** Marks or a step that haven't been handed in are dropped by a reload, by opening another sheet, by a move on the same sheet in another tab, or, for a step, by picking another cell.
+- **Pencil work isn't saved.** Marks or a step that haven't been handed in are dropped by a reload, by opening another sheet, by a move on the same sheet in another tab, or, for a step, by picking another cell or taking a hint.
 - **An address** may have capitals in the pupil's name, and no other guess is made. If it gives a pupil or a sheet, even an empty one, but names no real sheet, the page opens the one that you last worked on, and says so. That stays until you dismiss it, reload or open another sheet, beside any message about the mark book. An address that gives neither gets no message.
 - **A mark book that can't be read** is never replaced without a word. The page says that it has started a new one, until you dismiss that or leave. The old text stays in the browser, under "mark-book.unread".
 
@@ -58,6 +58,13 @@ Besides the others' reasons, she writes **long lines**. One has at most six sent
 - That's free and unsaved, and the same on the slip as on any long line. Challenging, ticking or leaving the line clears it. Its pencil is never judged, as a mark or as a number on the grid.
 - Two or three numbers that are penciled in one square are set apart. On a phone 390 by 800, the grid, a long line, its step buttons, "It follows" and "Challenge it" are all in view together, with the note's advice below its buttons.
 
+## Limits
+
+- A hint while finishing replaces the step that you're on.
+- Some wordings come only, or mostly, in slips.
+- On a phone held sideways, a long line may need scrolling.
+- In high-contrast mode, only a dashed border marks the red numbers.
+
 ## What's proved
 
 - **The homework.** Every line but the slip follows from the clues that it cites, and those are the puzzle's own. The slip has a counterexample. This is checked on every homework as it's made, by a search that's proved to miss no counterexample and to invent none.
@@ -77,9 +84,9 @@ Besides the others' reasons, she writes **long lines**. One has at most six sent
 
 Where the proofs stop:
 
-- **They don't cover the page itself:** clicks and keys, drawing, saving in the browser, and picking a game up again after a reload. In the code, they begin at `Desk.act`, and end at `scene_of`, `MarkBook.record` and `MarkBook.correct`.
+- **They don't cover the page itself:** clicks and keys, drawing, saving in the browser, and picking a game up again after a reload. In the code, they begin at `Desk.act`, and end at `scene_of`, `guidance`, `MarkBook.record` and `MarkBook.correct`.
 - **That you can't get stuck is only partly proved.** No claim says that "Finish the grid" takes you on from a caught slip, or that "Withdraw" and "Erase" work. Those are only tested.
-- **They don't cover words or pencil.** Apart from how the note on a refused step begins, the pupil's wording, what a verdict or a hint says, which clue a failed challenge is said to break, and what the pencil shows are only tested.
+- **They don't cover words or pencil,** except for how the note on a refused step begins. The pupil's wording, what a verdict or a hint says, which clue a failed challenge is said to break, and what the pencil shows are only tested.
 - **They don't rule out a crash or a slow search,** since they're about calls that return.
 - **They rest on short definitions,** such as those of a grid, a row and a column, and the `spec fn`s `obeys`, `keeps`, `is_counterexample`, `is_exception` and `is_repeat`. In case one of those is wrong, the search for counterexamples and the red numbers are also tested against brute-force models with their own definitions, and the score against a plain tally of random games.
 
@@ -97,7 +104,7 @@ Where the proofs stop:
 - The layout at 390 by 800, on Vera 1's first line and her three longest. Under the longest, a hint can push the buttons down out of view.
 - That replaying the saved moves gives the same marking, on random games, and that a stale score is corrected when its sheet is opened.
 - That a step that doesn't follow gets its red numbers again when you repeat it for free.
-- Everything on the page: that the board draws what it's given, in the right ink, that clicks and keys reach the desk, what Enter does after a click or Tab, that holding it presses just once, saving, the pile's scores, what's said of practice and of an unreadable mark book, addresses, two tabs at once, and stepping through a long line, with the text that's offered to a screen reader. One sheet of each pupil's is played to the end. The handwritten numerals are tested to differ, but not to look like their numbers.
+- Everything on the page: that the board draws what it's given, in the right ink, that clicks and keys reach the desk, which blank a typed number goes in, what Enter and Space do after a click or Tab, that holding Enter presses just once, saving, the pile's scores, what's said of practice and of an unreadable mark book, addresses and what's said of a mistyped one, two tabs at once, and stepping through a long line, with the text that's offered to a screen reader. One sheet of each pupil's is played to the end. The handwritten numerals are tested to differ, but not to look like their numbers.
 
 ## The code
 
