@@ -64,6 +64,8 @@ Besides the others' reasons, she writes **long lines**. One has at most six sent
 - Some wordings come only, or mostly, in slips.
 - On a phone held sideways, a long line may need scrolling.
 - In high-contrast mode, only a dashed border marks the red numbers.
+- After a step is inked with Enter, Tab may go to Hint, while the arrows go to the blanks.
+- With large text the note can spill off the book, or on a very narrow screen a tap can miss a sign.
 
 ## What's proved
 
