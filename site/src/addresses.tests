@@ -1,6 +1,6 @@
 // Which sheet an address opens, and what's said if it names none.
 import test_tabs { BrowserTab, css, open_tab, role, wait }
-import ./player { catch_the_slip, challenge_with, finish_the_grid, heading, tick }
+import ./player { heading, pip_1_at, tick }
 
 with test_tabs
 
@@ -103,21 +103,9 @@ test "the message and the one about an unreadable mark book both show, and are d
 // A caught or finished sheet gives the focus to a button far down the page.
 test "the message is in view on a small screen, at whatever stage the sheet opens" {
   set_time_limit(120s)
-  tab = open_tab("/")
+  tab = pip_1_at(each(:last_line, :caught, :finished))
   (width, height) = each((360, 560), (844, 390))
   tab.resize(width, height)
-  match each("reading", "caught", "finished") {
-    "reading" => tick(tab, 10)
-    "caught" => {
-      tick(tab, 4)
-      challenge_with(tab, "B2", 1)
-    }
-    else => {
-      catch_the_slip(tab)
-      finish_the_grid(tab)
-    }
-  }
-
   tab.visit("/?pupil=vera")
   wait(1s)
   notice = tab.bounding_box(css("#bad-address"))

@@ -1,19 +1,13 @@
-import test_tabs { BrowserTab, css, open_tab }
+import test_tabs { css, open_tab }
 import ./player {
-  board_in, catch_the_slip, challenge_with, finish_the_grid, heading, highlights_just, ink, put,
-  score, status,
+  board_in, catch_the_slip, challenge_with, finish_the_grid, heading, highlights_just, ink,
+  pip_1_at, put, score, status,
 }
 
 with test_tabs
 
-fn after_the_slip() -> BrowserTab {
-  tab = open_tab("/")
-  catch_the_slip(tab)
-  tab
-}
-
 test "the player takes over from just before the slip, and finishes" {
-  tab = after_the_slip()
+  tab = pip_1_at(:choosing)
   expect heading(tab) == "Finish the grid: 7 to go"
   expect board_in(tab, "pupil") == ".3.4 .... .... 2.3."
   finish_the_grid(tab)
@@ -23,7 +17,7 @@ test "the player takes over from just before the slip, and finishes" {
 }
 
 test "a right number is refused with a counterexample until its sign is cited" {
-  tab = after_the_slip()
+  tab = pip_1_at(:choosing)
   ink(tab, "C3", 4)
   expect status(tab).starts_with("That doesn't follow: your clues also allow C3 = 1")
   expect board_in(tab, "supposed") == ".... ..4. .41. ...."
@@ -38,7 +32,7 @@ test "a right number is refused with a counterexample until its sign is cited" {
 }
 
 test "the note says whether a refused step's clues rule its number out, or allow another too" {
-  tab = after_the_slip()
+  tab = pip_1_at(:choosing)
   ink(tab, "A1", 3)
   expect status(tab)
     == "That doesn't follow: your clues rule out A1 = 3, and allow A1 = 1, as shown in red. "
@@ -72,7 +66,7 @@ test "a wrong number is never written, and the report counts each kind of mistak
 }
 
 test "an unsound step costs nothing more when its clues are cited in another order" {
-  tab = after_the_slip()
+  tab = pip_1_at(:choosing)
   ink(tab, "B2", 2)
   expect score(tab) == "9/10"
   for _ in 0..2 { tab.click("Cite row 2") }
@@ -84,7 +78,7 @@ test "an unsound step costs nothing more when its clues are cited in another ord
 }
 
 test "a sixth clue can't be cited, and another cell starts afresh" {
-  tab = after_the_slip()
+  tab = pip_1_at(:choosing)
   put(tab, "B2", 2)
   for clue in ["row 1", "row 3", "row 4"] { tab.click(clue) }
   expect tab.is_disabled("column A") and status(tab).starts_with("A step can cite only 5 clues")
@@ -94,7 +88,7 @@ test "a sixth clue can't be cited, and another cell starts afresh" {
 }
 
 test "a hint picks a cell and its clues, and is paid for only once" {
-  tab = after_the_slip()
+  tab = pip_1_at(:choosing)
   tab.click("Hint, for one mark")
   tab.click("D4, blank")
   expect tab.count(css(".hint")) == 0
@@ -107,7 +101,7 @@ test "a hint picks a cell and its clues, and is paid for only once" {
 }
 
 test "a hint's words come back with its clues, in whatever order they're cited" {
-  tab = after_the_slip()
+  tab = pip_1_at(:choosing)
   for (cell, digit) in [("A1", 1), ("A2", 4), ("D4", 1)] { ink(tab, cell, digit) }
   tab.click("Hint, for one mark")
   expect highlights_just(tab, ["row 2", "column C"])

@@ -2,7 +2,7 @@
 import json
 import test_tabs { BrowserTab, css, open_tab, role, wait }
 import ./desk/mark_book { MarkBook }
-import ./player { catch_the_slip, finish_the_grid, heading, open_with, tick }
+import ./player { heading, open_with, pip_1_at, tick }
 
 with test_tabs
 
@@ -63,9 +63,7 @@ test "a mark book that's damaged while the page is open isn't replaced without a
 }
 
 test "correcting a stale score doesn't replace a damaged mark book without a word" {
-  tab = open_tab("/")
-  catch_the_slip(tab)
-  finish_the_grid(tab)
+  tab = pip_1_at(:finished)
   tab.click("Next sheet")
   var book = json.decode<MarkBook>(tab.stored(:local, "mark-book") else "")
   book.entries[0].score = 5

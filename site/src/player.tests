@@ -1,5 +1,5 @@
 // What a player sees and does, for the page tests to share.
-import test_tabs { BrowserTab, css, open_blank_tab }
+import test_tabs { BrowserTab, css, open_blank_tab, open_tab }
 
 pub fn open_with(book: Str) -> BrowserTab {
   tab = open_blank_tab()
@@ -49,15 +49,6 @@ pub fn press_each(tab: BrowserTab, keys: Str) {
   for key in keys.split(' ') { tab.press(key) }
 }
 
-pub fn move_to(tab: BrowserTab, control: Str, key: Str) {
-  for _ in 0..40 {
-    tab.press(key)
-    if tab.is_focused(control) { return }
-  }
-
-  panic("{key} never reached {control}")
-}
-
 pub fn heading(tab: BrowserTab) -> Text { tab.texts(css(".note h2")).join("") }
 
 pub fn status(tab: BrowserTab) -> Text { tab.texts(css(".note [role='status']")).join("") }
@@ -84,7 +75,7 @@ pub fn ink(tab: BrowserTab, cell: Str, digit: Int) {
   tab.click("Ink it in")
 }
 
-// These two are for Pip's first sheet.
+// The rest is for Pip's first sheet, where line 5 says that B2 is 2 when it could still be 1.
 pub fn catch_the_slip(tab: BrowserTab) {
   tick(tab, 4)
   challenge_with(tab, "B2", 1)
@@ -94,4 +85,61 @@ pub fn catch_the_slip(tab: BrowserTab) {
 pub fn finish_the_grid(tab: BrowserTab) {
   steps = [("A1", 1), ("A2", 4), ("C2", 1), ("B2", 2), ("B3", 1), ("C3", 4), ("D4", 1)]
   for (cell, digit) in steps { ink(tab, cell, digit) }
+}
+
+pub type Checkpoint =
+  | second_line
+  | last_line
+  // In these two, line 1 is being challenged.
+  | no_marks
+  | wrong_marks
+  | slip_challenged
+  | right_marks
+  | caught
+  | choosing
+  | no_number
+  | wrong_step
+  | right_step
+  | last_step
+  | finished
+
+pub table keys_to(checkpoint: Checkpoint) -> Text {
+  :second_line     => "right"
+  :last_line       => "right ".repeat(10).trim()
+  :no_marks        => "c"
+  :wrong_marks     => "c 1"
+  :slip_challenged => "right right right right c"
+  :right_marks     => "{keys_to(:slip_challenged)} 1"
+  :caught          => "{keys_to(:right_marks)} enter"
+  :choosing        => "{keys_to(:caught)} enter"
+  :no_number       => "{keys_to(:choosing)} left"
+  :wrong_step      => "{keys_to(:choosing)} right 2"
+  :right_step      => "{keys_to(:choosing)} right 1"
+  :last_step       => "{keys_to(:right_step)} enter right 4 enter right right 1 enter "
+    + "right 2 enter right 1 enter right 4 enter right 1"
+  :finished        => "{keys_to(:last_step)} enter"
+}
+
+// This goes by the keys, so that no control has been clicked yet.
+pub fn pip_1_at(checkpoint: Checkpoint, browser: Str = "tab") -> BrowserTab {
+  tab = open_tab("/", browser: browser)
+  press_each(tab, keys_to(checkpoint))
+  tab
+}
+
+test "each checkpoint is where its name says" with test_tabs {
+  checkpoint = each(Checkpoint.all)
+  tab = pip_1_at(checkpoint)
+  expect score(tab) == "10/10"
+    and heading(tab) == match checkpoint {
+      :second_line => "Does line 2 of 11 follow?"
+      :last_line => "Does line 11 of 11 follow?"
+      :no_marks | :wrong_marks => "What did line 1 miss?"
+      :slip_challenged | :right_marks => "What did line 5 miss?"
+      :caught => "Caught: a misread sign"
+      :choosing => "Finish the grid: 7 to go"
+      :wrong_step | :right_step => "What goes in A1, and why?"
+      :no_number | :last_step => "What goes in D4, and why?"
+      :finished => "Marked and corrected"
+    }
 }

@@ -2,9 +2,7 @@
 import json
 import test_tabs { BrowserTab, css, open_tab }
 import ./desk/mark_book { MarkBook }
-import ./player {
-  catch_the_slip, challenge_with, finish_the_grid, heading, open_with, press_each, score, tick,
-}
+import ./player { catch_the_slip, challenge_with, finish_the_grid, heading, open_with, pip_1_at, score, tick }
 
 with test_tabs
 
@@ -120,11 +118,8 @@ test "the first score stands even while nothing can be saved" {
 }
 
 test "a tab that missed the first finish can't replace its score" {
-  (early, late) = (open_tab("/", browser: "other"), open_tab("/"))
+  (early, late) = (open_tab("/", browser: "other"), pip_1_at(:last_step))
   run_with_hints(early, 2)
-  catch_the_slip(late)
-  press_each(late, "right 1 enter right 4 enter right right 1 enter right 2 enter")
-  press_each(late, "right 1 enter right 4 enter right 1")
   late.store(:local, "mark-book", early.stored(:local, "mark-book"), is_heard: false)
   late.click("Ink it in")
   shown = late.screen()

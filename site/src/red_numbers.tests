@@ -1,5 +1,5 @@
 // The numbers that the page fills in for a counterexample. A mark is drawn in the same red.
-import test_tabs { BrowserTab, css, open_tab }
+import test_tabs { BrowserTab, open_tab }
 import ./player { board_in, heading, ink, open_with, put, score, status, tick }
 import ./rules/author { homework_for }
 import ./rules/sheet { Sheet }

@@ -2,7 +2,8 @@ import json
 import test_tabs { BrowserTab, css, open_tab }
 import ./desk/mark_book { Entry }
 import ./player {
-  board_in, catch_the_slip, challenge_with, finish_the_grid, heading, ink, score, status, tick,
+  board_in, catch_the_slip, challenge_with, finish_the_grid, heading, ink, pip_1_at, score, status,
+  tick,
 }
 
 with test_tabs
@@ -24,9 +25,7 @@ test "a reload keeps each stage, and the marks that were lost" {
 }
 
 test "the next sheet starts afresh, and the pile keeps the score" {
-  tab = open_tab("/")
-  catch_the_slip(tab)
-  finish_the_grid(tab)
+  tab = pip_1_at(:finished)
   tab.click("Next sheet")
   expect board_in(tab, "printed") == "1.2. 3... ...3 4..."
   tick(tab, 3)

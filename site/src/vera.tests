@@ -2,7 +2,7 @@
 import test_tabs { BrowserTab, css, open_tab }
 import ./player { challenge_with, heading, open_with, put, score, status, tick }
 import ./rules/author { homework_for }
-import ./rules/clue { Clue, houses_of }
+import ./rules/clue { houses_of }
 import ./rules/homework { Homework }
 import ./rules/sheet { Pupil, Sheet }
 

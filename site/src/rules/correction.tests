@@ -1,7 +1,7 @@
 import random
 import ./argument { sound_arguments }
 import ./author { homework_for }
-import ./clue { Clue, house_clues }
+import ./clue { house_clues }
 import ./notation { less }
 import ./sheet { Sheet }
 
