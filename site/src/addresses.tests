@@ -1,6 +1,6 @@
 // Which sheet an address opens, and what's said if it names none.
-import test_tabs { BrowserTab, css, open_tab, role, wait }
-import ./player { heading, pip_1_at, tick }
+import test_tabs { BrowserTab, css, open_tab, wait }
+import ./player { alerts, heading, pip_1_at, tick }
 
 with test_tabs
 
@@ -14,8 +14,6 @@ fn after_marnie_8(address: Str) -> BrowserTab {
 }
 
 fn sheet_shown(tab: BrowserTab) -> Text { tab.texts(css(".label dd:not(.score)")).join(" ") }
-
-fn alerts(tab: BrowserTab) -> List<Text> { tab.texts(role(:alert)) }
 
 test "capitals in a pupil's name don't matter, and an address needn't give a sheet at all" {
   (address, sheet) =
@@ -36,6 +34,12 @@ test "a mistyped address opens the last sheet as it was left, and says so until 
   tab.click("Pip 4×4")
   tab.click("Sheet 1")
   expect sheet_shown(tab) == "Pip 1" and alerts(tab).is_empty()
+}
+
+test "until a sheet has been worked on, a mistyped address opens Pip 1, and says so" {
+  tab = open_tab(each("/?pupil=otto&sheet=61", "/?pupil=nobody&sheet=2", "/?sheet=x"))
+  expect tab.address() == "/?pupil=pip&sheet=1"
+  expect alerts(tab) == ["That address named no sheet. This is Pip's sheet 1."]
 }
 
 // Each part of an address comes with what it names, if anything.

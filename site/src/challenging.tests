@@ -97,3 +97,70 @@ test "each other kind of slip is named and explained once it's caught" {
   challenge_with(tab, cell, digit)
   expect heading(tab) == "Caught: {kind}" and status(tab).contains(explanation)
 }
+
+test "the hints and the verdict name each long slip, and the verdict says which sentence fails" {
+  (number, line, kind, cell, digit, verdict) = each(
+    (
+      2,
+      4,
+      "an unforced step",
+      "B2",
+      3,
+      "The third sentence fails: with a 3 in B2, the dot and column B also leave 2 for B1. "
+        + "The answer is wrong, too.",
+    ),
+    (
+      10,
+      4,
+      "a missed case",
+      "B1",
+      4,
+      "The first sentence fails: column C also leaves 5 for C1. "
+        + "The answer happens to be right, but it wasn't earned.",
+    ),
+    (
+      1,
+      8,
+      "a false pair",
+      "A1",
+      4,
+      "The second sentence fails: the sign and row 5 also leave 1 for A5. "
+        + "The answer happens to be right, but it wasn't earned.",
+    ),
+  )
+  tab = open_tab("/?pupil=vera&sheet={number}")
+  hints = [
+    "Look out for {kind}.",
+    "Line {line} has {kind}.",
+    "Challenge line {line}, and mark a {digit} in {cell}.",
+  ]
+  for hint in hints {
+    tab.click("Hint, for one mark")
+    expect tab.texts(css(".hint")) == [hint]
+  }
+
+  tick(tab, line - 1)
+  challenge_with(tab, cell, digit)
+  expect heading(tab) == "Caught: {kind}" and status(tab) == verdict
+}
+
+test "a number that Vera left out may not catch her alone, and the note says how to go on" {
+  tab = open_tab("/?pupil=vera&sheet=10")
+  tick(tab, 3)
+  challenge_with(tab, "C1", 5)
+  expect status(tab)
+    == "Your marks obey the cited clues and cost nothing, but B1 could still be 1. "
+      + "Add or change a mark to rule that out."
+  put(tab, "B1", 4)
+  tab.click("Make my case")
+  expect heading(tab).starts_with("Caught") and score(tab) == "10/10"
+}
+
+test "a line of Vera's that follows gets the same words for marks that leave its answer possible" {
+  tab = open_tab("/?pupil=vera&sheet=1")
+  challenge_with(tab, "D3", 2)
+  expect status(tab)
+    == "Your marks obey the cited clues and cost nothing, but D1 could still be 5. "
+      + "Add or change a mark to rule that out."
+  expect score(tab) == "10/10"
+}

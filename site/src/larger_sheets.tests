@@ -1,8 +1,7 @@
 // Pip's sheets, which the other page tests play, have no dots and no number above 4.
-import test_tabs { BrowserTab, css, open_tab }
-import ./player { board_in, heading, highlights_just, put, score, square_at, status, tick }
+import test_tabs { css, open_tab }
+import ./player { board_in, heading, highlights_just, play_out, put, score, status, tick }
 import ./rules/author { homework_for }
-import ./rules/clue { houses_of }
 import ./rules/notation { picture_of }
 import ./rules/sheet { Pupil, Sheet }
 
@@ -19,26 +18,8 @@ test "a larger sheet can be marked and finished, with the keypad or the number k
 
   tab = open_tab("/?pupil={pupil.name}&sheet={number}")
   expect board_in(tab, "printed") == picture_of(homework.printed())
-  tick(tab, homework.slip_at)
-  tab.click("Challenge it")
-  write(tab, homework.slip.missed.cell.label(), 5, uses_keys)
-  tab.click("Make my case")
-  tab.click("Finish the grid")
-  for step in steps {
-    cell = step.cell.label()
-    write(tab, cell, step.digit, uses_keys)
-    for house in houses_of(step.cell) { tab.click(house.label()) }
-    for clue in step.cites { tab.click(clue.label()) }
-    tab.click("Ink it in")
-    expect tab.is_visible("{cell}, your {step.digit}")
-  }
-
+  play_out(tab, homework, uses_keys)
   expect heading(tab) == "Marked and corrected" and score(tab) == "10/10"
-}
-
-fn write(tab: BrowserTab, cell: Str, digit: Int, uses_keys: Bool) {
-  tab.click(css(square_at(cell)))
-  if uses_keys { tab.press("{digit}") } else { tab.click("Number {digit}") }
 }
 
 // Line 7 says that C6 is 3, since it's one away from the 2 in B6.

@@ -1,14 +1,10 @@
 // What happens when the saved mark book can't be read.
-import json
-import test_tabs { BrowserTab, css, open_tab, role, wait }
-import ./desk/mark_book { MarkBook }
-import ./player { heading, open_with, pip_1_at, tick }
+import test_tabs { css, open_tab, wait }
+import ./player { alerts, edit_saved_book, heading, open_with, pip_1_at, tick }
 
 with test_tabs
 
 const message = "Your saved marking couldn't be read, so a new mark book has been started."
-
-fn alerts(tab: BrowserTab) -> List<Text> { tab.texts(role(:alert)) }
 
 test "an unreadable mark book is announced until the new one is saved, and its text is kept" {
   damaged = each(
@@ -65,9 +61,7 @@ test "a mark book that's damaged while the page is open isn't replaced without a
 test "correcting a stale score doesn't replace a damaged mark book without a word" {
   tab = pip_1_at(:finished)
   tab.click("Next sheet")
-  var book = json.decode<MarkBook>(tab.stored(:local, "mark-book") else "")
-  book.entries[0].score = 5
-  tab.store(:local, "mark-book", json.encode(book))
+  edit_saved_book(tab, book => book.entries[0].score = 5)
   tab.store(:local, "mark-book", "not a mark book", is_heard: false)
   tab.back()
   expect alerts(tab) == [message]

@@ -1,11 +1,26 @@
 // What a player sees and does, for the page tests to share.
-import test_tabs { BrowserTab, css, open_blank_tab, open_tab }
+import json
+import test_tabs { BrowserTab, css, open_blank_tab, open_tab, role }
+import ./desk/mark_book { MarkBook }
+import ./rules/clue { houses_of }
+import ./rules/homework { Homework }
 
 pub fn open_with(book: Str) -> BrowserTab {
   tab = open_blank_tab()
   tab.store(:local, "mark-book", book)
   tab.visit("/")
   tab
+}
+
+pub fn saved_book(tab: BrowserTab) -> MarkBook {
+  json.decode<MarkBook>(tab.stored(:local, "mark-book") else panic("a move has been made"))
+}
+
+// The page hears of this as it would of another tab's write.
+pub fn edit_saved_book(tab: BrowserTab, change: fn(edit MarkBook)) {
+  var book = saved_book(tab)
+  change(edit book)
+  tab.store(:local, "mark-book", json.encode(book))
 }
 
 pub fn square_at(cell: Str) -> Text { ".square[aria-label^='{cell},']" }
@@ -53,15 +68,17 @@ pub fn heading(tab: BrowserTab) -> Text { tab.texts(css(".note h2")).join("") }
 
 pub fn status(tab: BrowserTab) -> Text { tab.texts(css(".note [role='status']")).join("") }
 
+pub fn alerts(tab: BrowserTab) -> List<Text> { tab.texts(role(:alert)) }
+
 pub fn tick(tab: BrowserTab, lines: Int) {
   for _ in 0..lines { tab.click("It follows") }
 }
 
 pub fn score(tab: BrowserTab) -> Text { tab.texts(css(".score")).join("") }
 
-pub fn put(tab: BrowserTab, cell: Str, digit: Int) {
+pub fn put(tab: BrowserTab, cell: Str, digit: Int, uses_keys: Bool = false) {
   tab.click(css(square_at(cell)))
-  tab.click("Number {digit}")
+  if uses_keys { tab.press("{digit}") } else { tab.click("Number {digit}") }
 }
 
 pub fn challenge_with(tab: BrowserTab, cell: Str, digit: Int) {
@@ -73,6 +90,22 @@ pub fn challenge_with(tab: BrowserTab, cell: Str, digit: Int) {
 pub fn ink(tab: BrowserTab, cell: Str, digit: Int) {
   put(tab, cell, digit)
   tab.click("Ink it in")
+}
+
+// Catches the slip and takes the answer's steps, which loses no marks.
+pub fn play_out(tab: BrowserTab, homework: Homework, uses_keys: Bool = false) {
+  tick(tab, homework.slip_at)
+  tab.click("Challenge it")
+  put(tab, homework.slip.missed.cell.label(), homework.slip.missed.digit, uses_keys)
+  tab.click("Make my case")
+  tab.click("Finish the grid")
+  for step in homework.answer.working.lines.map(line => line.step) {
+    put(tab, step.cell.label(), step.digit, uses_keys)
+    for house in houses_of(step.cell) { tab.click(house.label()) }
+    for clue in step.cites { tab.click(clue.label()) }
+    tab.click("Ink it in")
+    expect tab.is_visible("{step.cell.label()}, your {step.digit}")
+  }
 }
 
 // The rest is for Pip's first sheet, where line 5 says that B2 is 2 when it could still be 1.

@@ -1,8 +1,11 @@
 // A sheet's first score stands, and every later try is practice.
-import json
 import test_tabs { BrowserTab, css, open_tab }
-import ./desk/mark_book { MarkBook }
-import ./player { catch_the_slip, challenge_with, finish_the_grid, heading, open_with, pip_1_at, score, tick }
+import ./player {
+  catch_the_slip, challenge_with, edit_saved_book, finish_the_grid, heading, open_with, pip_1_at,
+  play_out, score, tick,
+}
+import ./rules/author { homework_for }
+import ./rules/sheet { Sheet }
 
 with test_tabs
 
@@ -101,9 +104,7 @@ test "a stale score is corrected from the first try, and not from practice" {
   run_with_hints(tab, 2)
   tab.click("Mark it again")
   if each(false, true) { run_with_hints(tab, 0) }
-  var book = json.decode<MarkBook>(tab.stored(:local, "mark-book") else "")
-  book.entries[0].score = 5
-  tab.store(:local, "mark-book", json.encode(book))
+  edit_saved_book(tab, book => book.entries[0].score = 5)
   tab.reload()
   expect score(tab) == "10/10" and pile(tab)[0] == "8/10"
 }
@@ -126,4 +127,20 @@ test "a tab that missed the first finish can't replace its score" {
   expect not has_gold_star(late) and pile(late)[0] == "8/10"
   late.reload()
   expect late.screen() == shown
+}
+
+test "three hints make 7/10, which stands through practice and a reload" {
+  set_time_limit(120s)
+  homework = homework_for(Sheet { pupil: :vera, number: 12 })
+  tab = open_tab("/?pupil=vera&sheet=12")
+  for _ in 0..3 { tab.click("Hint, for one mark") }
+  play_out(tab, homework)
+  expect heading(tab) == "Marked and corrected" and score(tab) == "7/10"
+  tab.click("Mark it again")
+  play_out(tab, homework)
+  tab.reload()
+  expect tab.texts(css(".practice"))
+    == ["This was practice, and you scored 10. Your first score, 7/10, stands."]
+  tab.click("Homework pile")
+  expect tab.is_visible("Sheet 12 7/10")
 }

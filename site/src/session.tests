@@ -1,10 +1,10 @@
-import json
-import test_tabs { BrowserTab, css, open_tab }
+import test_tabs { css, open_tab }
 import ./desk/mark_book { Entry }
 import ./player {
-  board_in, catch_the_slip, challenge_with, finish_the_grid, heading, ink, pip_1_at, score, status,
-  tick,
+  board_in, catch_the_slip, challenge_with, edit_saved_book, finish_the_grid, heading, ink,
+  open_with, pip_1_at, play_out, saved_book, score, status, tick,
 }
+import ./rules/sheet { Pupil }
 
 with test_tabs
 
@@ -66,11 +66,6 @@ test "a sheet has its own address, and Back returns to the one before" {
   expect heading(tab) == "Does line 1 of 11 follow?"
 }
 
-test "an address that names no sheet opens the first" {
-  tab = open_tab(each("/?pupil=otto&sheet=61", "/?pupil=nobody&sheet=2", "/?sheet=x"))
-  expect tab.address() == "/?pupil=pip&sheet=1"
-}
-
 test "two tabs on one sheet share its marking, and a tab on another sheet disturbs neither" {
   (first, second) = (open_tab("/"), open_tab("/"))
   tick(first, 2)
@@ -108,18 +103,15 @@ test "a finished game that paid twice for one step gets its mark back in the pil
   finish_the_grid(tab)
 
   // The first release would have kept the repeated step, and scored the game 8.
-  var book = saved_book(tab)
-  book.entries[0].moves.insert(6, book.entries[0].moves[5])
-  book.entries[0].score = 8
-  tab.store(:local, "mark-book", json.encode(book))
+  edit_saved_book(tab, book => {
+    book.entries[0].moves.insert(6, book.entries[0].moves[5])
+    book.entries[0].score = 8
+  })
+
   tab.reload()
   expect score(tab) == "9/10"
   tab.click("Homework pile")
   expect tab.is_visible("Sheet 1 9/10")
-}
-
-fn saved_book(tab: BrowserTab) -> MarkBook {
-  json.decode<MarkBook>(tab.stored(:local, "mark-book") else panic("a move has been made"))
 }
 
 test "however a finished sheet is opened, the pile agrees with it, whatever score was saved" {
@@ -132,7 +124,7 @@ test "however a finished sheet is opened, the pile agrees with it, whatever scor
 
   other = Entry { sheet: Sheet { pupil: :pip, number: 2 }, moves: [:tick], score: 4 }
   stale = Entry { ..finished, score: each(none, some(0), some(8), some(10)) }
-  tab.store(:local, "mark-book", json.encode(MarkBook { entries: [other, stale] }))
+  edit_saved_book(tab, book => book.entries = [other, stale])
   match each("its address", "no address", "Back", "the pile") {
     "its address" => tab.visit("/?pupil=pip&sheet=1")
     "no address" => tab.visit("/")
@@ -156,4 +148,35 @@ test "the page plays on when what's saved is damaged, or nothing can be saved" {
   tab.set_storage_full(true)
   catch_the_slip(tab)
   expect heading(tab) == "Finish the grid: 7 to go"
+}
+
+test "Next sheet goes from Otto to Vera, and from Vera to Pip" {
+  set_time_limit(120s)
+  (pupil, next) = each((Pupil.otto, "Vera"), (Pupil.vera, "Pip"))
+  tab = open_tab("/?pupil={pupil.name}&sheet=60")
+  expect tab.texts(css(".label dd")) == [pupil.title, "60", "10/10"]
+  play_out(tab, homework_for(Sheet { pupil, number: 60 }))
+  tab.click("Next sheet")
+  expect tab.texts(css(".label dd")) == [next, "1", "10/10"]
+}
+
+test "a mark book from before Vera keeps its scores, and all four pupils fit a phone's pile" {
+  set_time_limit(120s)
+  tab = open_with(`{"entries":[{"sheet":{"pupil":"pip","number":1},"moves":[],"score":9}]}`)
+  tab.resize(390, 800)
+  tab.click("Homework pile")
+  expect tab.is_visible("Sheet 1 9/10")
+  pile = tab.bounding_box(css(".popup"))
+  for pupil in ["Pip 4×4", "Marnie 5×5", "Otto 6×6", "Vera 5×5"] {
+    box = tab.bounding_box(pupil)
+    expect pile.x <= box.x and box.x + box.width <= min(pile.x + pile.width, 390.0)
+    tab.click(pupil)
+    expect tab.attribute(pupil, "aria-selected") == "true"
+  }
+
+  expect not tab.overflows_horizontally(css(".pupils"))
+    and tab.has_text(css(".tally"), "None marked yet")
+  tab.click("Sheet 7")
+  expect tab.address() == "/?pupil=vera&sheet=7" and tab.count(css(".chatter .pupil-vera")) == 1
+  expect tab.has_text(css(".chatter"), "I've considered every case.")
 }
