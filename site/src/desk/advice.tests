@@ -2,7 +2,7 @@ import random
 import ../rules/author { homework_for }
 import ../rules/clue { houses_of }
 import ../rules/grid { Grid, Mark }
-import ../rules/marking { Marking, Move }
+import ../rules/samples { after_the_catch, at_the_slip, ticked_up_to }
 import ../rules/sheet { Sheet }
 import ./desk { Action }
 import ./scene { scene_of }
@@ -15,17 +15,9 @@ fn can_obey(grid: Grid, clues: [Clue]) -> Bool {
   grid.digits().any(digit => can_obey(grid.with_digit(blank, digit), clues))
 }
 
-fn after_the_catch(sheet: Sheet) -> Desk {
-  homework = homework_for(sheet)
-  catch_move = Move.challenge(homework.slip_at, [homework.slip.missed])
-  var desk =
-    Desk(Marking.replayed(homework, List.filled(homework.slip_at, Move.tick) + [catch_move]))
-  desk.act(:submit)
-  desk
-}
-
 test "the note on a refused step is true of the clues that it cites" (sheet: Sheet, seed: u32) {
-  var rng = random.new(seed), desk = after_the_catch(sheet)
+  var rng = random.new(seed), desk = Desk(after_the_catch(homework_for(sheet)))
+  desk.act(:submit)
   grid = copy desk.marking.correction.grid
   cell = rng.choice(grid.blanks()) else panic("a slip is on a blank")
   desk.act(:select(cell))
@@ -67,7 +59,7 @@ test "on any line, sound or not, a mark that leaves the answer possible is free 
   homework = homework_for(sheet)
   line = if rng.below(2) == 0 { homework.slip_at } else { rng.below(homework.working.lines.size) }
   (grid, step) = (homework.working.before(line), homework.working.step(line))
-  var desk = Desk(Marking.replayed(homework, List.filled(line, Move.tick)))
+  var desk = Desk(ticked_up_to(homework, line))
   desk.act(:challenge)
   advice =
     "Your marks obey the cited clues and cost nothing, but {step.cell.label()} could still be "
@@ -89,7 +81,7 @@ test "a number that Vera left out catches her, or does once the note's advice is
   (line, step) = (homework.slip_at, homework.working.step(homework.slip_at))
   cell = homework.working.sentences(line)[flaw.at].cell
   left_out = Mark { cell, digit: flaw.exception.at(cell) else panic("an exception fills it") }
-  var desk = Desk(Marking.replayed(homework, List.filled(line, Move.tick)))
+  var desk = Desk(at_the_slip(homework))
   desk.act(:challenge)
   tried = after_marking(desk, left_out)
   if tried.marking.is_caught() { return }

@@ -1,18 +1,17 @@
 import ../rules/author { homework_for }
-import ../rules/marking { Marking, Move }
-import ../rules/sheet { Pupil, Sheet, sheets_per_pupil }
+import ../rules/marking { Marking }
+import ../rules/samples { at_the_slip, each_sheet }
 import ../rules/step { find_counterexample }
 
 // A proof would say nothing if no real sheet met its conditions.
 test "on every sheet, a whole counterexample can be marked and the grid taken up from there" {
-  pupil = each(Pupil.pip, Pupil.marnie, Pupil.otto, Pupil.vera)
-  homework = homework_for(Sheet { pupil, number: each(1..=sheets_per_pupil) })
+  homework = homework_for(each_sheet())
   (line, grid) = (homework.slip_at, homework.working.before(homework.slip_at))
   whole = find_counterexample(grid, homework.working.step(line)) else panic("a slip has one")
   marks = grid.blanks().filter_map(cell => whole.at(cell).map(digit => Mark { cell, digit }))
   expect can_reach_line(Desk(Marking(homework)), line)
 
-  var marking = Marking.replayed(homework, List.filled(line, Move.tick))
+  var marking = at_the_slip(homework)
   expect can_mark_counterexample(Desk(marking), marks)
   expect marking.challenge(line, marks) == some(:upheld(whole))
 

@@ -1,6 +1,7 @@
 import ../rules/author { homework_for }
 import ../rules/marking { Marking }
-import ../rules/sheet { Pupil, Sheet, sheets_per_pupil }
+import ../rules/samples { each_sheet }
+import ../rules/sheet { Pupil, Sheet }
 import ./advice { guidance, hint }
 
 // What the pupil and the note say at each line but the last, and how the pupil takes a challenge.
@@ -16,11 +17,7 @@ fn commentary(sheet: Sheet, speaker: Pupil) -> List<(Remark, Text, Text?, Remark
 }
 
 test "what's said around a line is the same on every sheet, so it can't give the slip away" {
-  sheet = Sheet {
-    pupil: each(Pupil.pip, Pupil.marnie, Pupil.otto, Pupil.vera),
-    number: each(1..=sheets_per_pupil),
-  }
-
+  sheet = each_sheet()
   (here, next) = (commentary(sheet, sheet.pupil), commentary(sheet.next(), sheet.pupil))
   expect here.starts_with(next) or next.starts_with(here)
 }

@@ -5,6 +5,7 @@ import ./argument { Reason }
 import ./fact { Fact }
 import ./grid { Cell, Digit }
 import ./notation { picture_of }
+import ./samples { each_sheet }
 import ./sheet { sheets_per_pupil }
 
 fn facts_of(reason: Reason) -> List<Fact> {
@@ -51,8 +52,8 @@ fn survivors(grid: Grid, facts: [Fact], cell: Cell) -> List<Digit> {
 }
 
 test "every sheet gets written, and nothing but its slip is amiss" {
-  pupil = each(Pupil.pip, Pupil.marnie, Pupil.otto, Pupil.vera)
-  homework = homework_for(Sheet { pupil, number: each(1..=sheets_per_pupil) })
+  sheet = each_sheet()
+  homework = homework_for(sheet)
   working = homework.working
   expect 2 <= homework.slip_at < working.lines.size - 3
   expect working.lines[homework.slip_at] == homework.slip.argument
@@ -60,18 +61,25 @@ test "every sheet gets written, and nothing but its slip is amiss" {
   expect (working.end() == homework.solution()) == homework.is_lucky()
   expect working.end().is_full() == homework.is_lucky()
   for i, line in working.lines {
-    expect line.step.cites.any(clue => clue.cells(pupil.side).has(line.step.cell))
+    expect line.step.cites.any(clue => clue.cells(sheet.pupil.side).has(line.step.cell))
     expect facts_of(line.reason).all(fact => fact.cites.all(clue => line.step.cites.has(clue)))
     expect i == homework.slip_at or leaves_no_gap(working.before(i), line)
     expect i == homework.slip_at or says_only_true_things(working.before(i), line)
   }
 }
 
+table expected_side(pupil: Pupil) -> Int {
+  :pip    => 4
+  :marnie => 5
+  :otto   => 6
+  :vera   => 5
+}
+
 // The proofs take the puzzle's clues as they come, and the board has room for just one sign or dot
 // between two neighbors.
 test "every puzzle has all of its rows and columns, and signs and dots that can be drawn" {
-  (pupil, side) = each((Pupil.pip, 4), (Pupil.marnie, 5), (Pupil.otto, 6), (Pupil.vera, 5))
-  homework = homework_for(Sheet { pupil, number: each(1..=sheets_per_pupil) })
+  sheet = each_sheet()
+  (homework, side) = (homework_for(sheet), expected_side(sheet.pupil))
   clues = homework.answer.clues
   expect homework.printed().side == side
   for i in 0..side {
@@ -87,7 +95,7 @@ test "every puzzle has all of its rows and columns, and signs and dots that can 
 }
 
 test "a pupil's first five sheets have every short kind of slip, and both lucky and wrong answers" {
-  pupil = each(Pupil.pip, Pupil.marnie, Pupil.otto)
+  pupil = each(Pupil.all.filter(other => other != :vera))
   pile = List.filled_by(5, i => homework_for(Sheet { pupil, number: i + 1 }))
   expect short_kinds.size == 5
   expect short_kinds.all(kind => pile.any(homework => homework.slip.kind == kind))
@@ -107,14 +115,8 @@ fn fingerprint(sheet: Sheet) -> Text {
 const published: Str = embed "published-sheets.txt"
 
 // If this fails, mend the generator and not the list, since people have links to these sheets.
-test "all 240 sheets are as they were published" {
-  i = each(0..240)
-  expect fingerprint(Sheet { pupil: Pupil.all[i / 60], number: i % 60 + 1 }) == published.lines()[i]
-}
-
-// Shared links and saved marking both count on a sheet staying as it is.
-test "a sheet doesn't change" {
-  homework = homework_for(Sheet { pupil: :otto, number: 60 })
-  expect picture_of(homework.working.before(homework.slip_at))
-    == ".3.246 4....3 .4.152 .12... 2.4..1 .653.."
+test "every sheet is as it was published" {
+  (sheet, lines) = (each_sheet(), published.lines())
+  expect lines.size == Pupil.all.size * sheets_per_pupil
+  expect fingerprint(sheet) == lines[Int(sheet.pupil) * sheets_per_pupil + sheet.number - 1]
 }

@@ -3,25 +3,24 @@ import ./author { homework_for }
 import ./grid { Digit }
 import ./notation { at, column, row }
 import ./puzzle { shuffled }
+import ./samples { after_the_catch, at_the_slip, each_sheet }
 import ./search { blanks_under }
-import ./sheet { Pupil, Sheet, sheets_per_pupil }
+import ./sheet { Sheet, sheets_per_pupil }
 
 // Line 5 says that B2 is 2, having misread B2 < A2. It could also be 1.
-fn at_the_slip() -> Marking {
-  Marking.replayed(homework_for(Sheet { pupil: :pip, number: 1 }), [Move.tick; 4])
-}
+fn pip_1s_slip() -> Marking { at_the_slip(homework_for(Sheet { pupil: :pip, number: 1 })) }
 
 fn mark(cell: Str, digit: Digit) -> Mark { Mark { cell: at(cell), digit } }
 
 test "a failed challenge costs one mark, however often it's repeated" {
-  var marking = at_the_slip()
+  var marking = pip_1s_slip()
   expect marking.challenge(4, [mark("B2", 3), mark("A2", 4)]) == some(:breaks(column("B")))
   expect marking.challenge(4, [mark("A2", 4), mark("B2", 3)]) == some(:breaks(column("B")))
   expect marking.score() == 9 and not marking.is_caught()
 }
 
 test "marks that show nothing, or can't be made, cost nothing" {
-  var marking = at_the_slip()
+  var marking = pip_1s_slip()
   expect marking.challenge(4, [mark("A2", 4)]) == some(:inconclusive)
   expect marking.challenge(4, [mark("B1", 1)]) is none
   expect marking.challenge(4, [mark("B2", 5)]) is none
@@ -32,7 +31,7 @@ test "marks that show nothing, or can't be made, cost nothing" {
 }
 
 test "the grid can't be corrected until the slip is caught" {
-  var marking = at_the_slip()
+  var marking = pip_1s_slip()
   step = Step { cell: at("A1"), digit: 1, cites: [row(1)] }
   expect marking.write(step) == :out_of_order
   expect marking.challenge(4, [mark("B3", 2)]) is some(:upheld(_))
@@ -40,7 +39,7 @@ test "the grid can't be corrected until the slip is caught" {
 }
 
 test "each new hint costs a mark, and the score stops at zero" {
-  var marking = at_the_slip()
+  var marking = pip_1s_slip()
   for _ in 0..5 { marking.hint() }
   expect marking.score() == 7
   _ = marking.challenge(4, [mark("B2", 3)])
@@ -55,14 +54,13 @@ test "each new hint costs a mark, and the score stops at zero" {
 }
 
 test "every sheet is caught by the possibility that its last hint gives" {
-  pupil = each(Pupil.pip, Pupil.marnie, Pupil.otto, Pupil.vera)
-  homework = homework_for(Sheet { pupil, number: each(1..=sheets_per_pupil) })
-  var marking = Marking.replayed(homework, List.filled(homework.slip_at, Move.tick))
+  homework = homework_for(each_sheet())
+  var marking = at_the_slip(homework)
   expect marking.challenge(homework.slip_at, [homework.slip.missed]) is some(:upheld(_))
 }
 
 test "replaying the moves that were kept gives the same marking" (before: [Move], after: [Move]) {
-  start = at_the_slip()
+  start = pip_1s_slip()
   moves = start.moves + before + [Move.challenge(4, [mark("B2", 1)])] + after
   marking = Marking.replayed(start.homework, moves)
   expect Marking.replayed(start.homework, marking.moves) == marking
@@ -146,8 +144,7 @@ test "a whole game loses one mark for each different fault, and replays the same
 test "on each of Vera's sheets, three hints and the answer's steps make 7" {
   homework = homework_for(Sheet { pupil: :vera, number: each(1..=sheets_per_pupil) })
   moves = List.filled(3, Move.hint)
-    + List.filled(homework.slip_at, Move.tick)
-    + [Move.challenge(homework.slip_at, [homework.slip.missed])]
+    + after_the_catch(homework).moves
     + homework.answer.working.lines.map(line => Move.write(line.step))
   marking = Marking.replayed(homework, moves)
   expect marking.is_finished() and marking.score() == 7

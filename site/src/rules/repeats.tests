@@ -4,7 +4,8 @@ import ./clue { Clue, houses_of }
 import ./homework { Homework }
 import ./notation { at, grid_of, less, picture_of, row }
 import ./puzzle { shuffled }
-import ./sheet { Pupil, Sheet }
+import ./samples { each_sheet }
+import ./sheet { Sheet }
 import ./step { find_counterexample }
 
 fn red(picture: Str, cell: Str, digit: Digit, cites: List<Clue>) -> Text {
@@ -53,7 +54,7 @@ fn expect_fewest(grid: Grid, step: Step) {
 }
 
 test "on every sheet, the last hint's mark gets the fewest repeats that it can" {
-  homework = homework_for(Sheet { pupil: each(Pupil.all), number: each(1..=60) })
+  homework = homework_for(each_sheet())
   (grid, missed) = (homework.working.before(homework.slip_at), homework.slip.missed)
   expect_fewest(grid.with_digit(missed.cell, missed.digit), homework.slip.argument.step)
 }
@@ -86,7 +87,7 @@ test "the order of a step's clues has no say in its red numbers" (sheet: Sheet, 
 
 // The verdict is written before the red numbers are picked, and whatever the player has marked.
 test "on every sheet, the number that the verdict names is in every counterexample" {
-  homework = homework_for(Sheet { pupil: each(Pupil.all), number: each(1..=60) })
+  homework = homework_for(each_sheet())
   (working, line, missed) = (homework.working, homework.slip_at, homework.slip.missed)
   cell = homework.flaw.map(flaw => working.sentences(line)[flaw.at].cell) else missed.cell
   named = homework.flaw?.exception.at(cell) else missed.digit
