@@ -22,6 +22,11 @@ test "capitals in a pupil's name don't matter, and an address needn't give a she
   expect sheet_shown(tab) == sheet and alerts(tab).is_empty()
 }
 
+test "capitals elsewhere in an address aren't forgiven, so it gives neither a pupil nor a sheet" {
+  tab = after_marnie_8("/?Pupil=vera&Sheet=5")
+  expect sheet_shown(tab) == "Marnie 8" and alerts(tab).is_empty()
+}
+
 test "a mistyped address opens the last sheet as it was left, and says so until another is opened" {
   tab = after_marnie_8(
     each("/?pupil=vera&sheet=61", "/?pupil=vera&sheet=5.", "/?pupil=verra&sheet=5", "/?pupil=vera")

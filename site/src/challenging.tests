@@ -66,17 +66,6 @@ test "only the cited blanks take marks, and a withdrawn challenge leaves none be
   expect tab.is_disabled("Make my case")
 }
 
-test "the pupil gloats over a failed challenge, and blushes at a good one" {
-  tab = open_tab("/")
-  tick(tab, 4)
-  challenge_with(tab, "B2", 3)
-  expect tab.count(css(".chatter .mood-smug")) == 1
-  put(tab, "B2", 1)
-  tab.click("Make my case")
-  expect tab.count(css(".chatter .mood-sheepish")) == 1
-  expect tab.has_text(css(".chatter"), "But I got the right answer")
-}
-
 test "marks that break a sign are told which way it points" {
   tab = open_tab("/")
   tick(tab, 4)

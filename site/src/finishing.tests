@@ -53,6 +53,15 @@ test "the note says whether a refused step's clues rule its number out, or allow
   expect score(tab) == "7/10"
 }
 
+test "a step that cites nothing is refused, with a red number in just its own cell" {
+  tab = pip_1_at(:choosing)
+  put(tab, "A1", 1)
+  for clue in ["row 1", "column A"] { tab.click(clue) }
+  tab.click("Ink it in")
+  expect status(tab).starts_with("That doesn't follow: your clues also allow A1 = 2,")
+  expect board_in(tab, "supposed") == "2... .... .... ...." and score(tab) == "9/10"
+}
+
 test "a wrong number is never written, and the report counts each kind of mistake" {
   tab = open_tab("/")
   challenge_with(tab, "B1", 1)
@@ -98,6 +107,18 @@ test "a hint picks a cell and its clues, and is paid for only once" {
   finish_the_grid(tab)
   expect tab.texts(css(".report dd")) == ["0", "0", "1"]
   expect tab.texts(css(".sticker text")) == ["9"] and tab.count(css(".sticker.gold")) == 0
+}
+
+test "a hint replaces the step that's in pencil, even one on the hint's own cell" {
+  tab = pip_1_at(:choosing)
+  put(tab, "B2", 2)
+  tab.click("Hint, for one mark")
+  expect heading(tab) == "What goes in A1, and why?" and highlights_just(tab, ["row 1"])
+  expect tab.is_visible("B2, blank") and score(tab) == "9/10"
+  tab.click("Number 1")
+  expect tab.is_visible("A1, penciled 1")
+  tab.click("Hint, for one mark")
+  expect tab.is_visible("A1, blank") and score(tab) == "9/10"
 }
 
 test "a hint's words come back with its clues, in whatever order they're cited" {

@@ -2,8 +2,8 @@
 import random
 import test_tabs { BrowserTab, css, open_tab }
 import ./player {
-  Checkpoint, board_in, enabled_controls, heading, highlights_just, keys_to, pip_1_at,
-  press_each, put, score, square_at, tick,
+  Checkpoint, board_in, enabled_controls, heading, highlights_just, keys_to, pip_1_at, press_each,
+  put, score, square_at, tick,
 }
 import ./rules/grid { Grid }
 import ./rules/puzzle { shuffled }
@@ -111,6 +111,15 @@ test "Backspace after Tab leaves the mark in the blank before" {
   tab = pip_1_at(:right_marks)
   press_each(tab, "tab backspace")
   expect board_in(tab, "marked") == ".... .1.. .... ...."
+}
+
+test "the keypad writes in the blank that was picked, wherever Tab has gone since" {
+  tab = pip_1_at(:choosing)
+  tab.click("C2, blank")
+  tab.press("tab")
+  expect tab.is_focused("B3, blank")
+  tab.click("Number 1")
+  expect board_in(tab, "penciled") == ".... ..1. .... ...." and tab.is_visible("B3, blank")
 }
 
 test "tabbing past blanks picks none, even if a number that's too big is typed on the way" {
@@ -238,6 +247,28 @@ test "however a pointer leaves the focus on Hint, and at any stage, Enter costs 
   expect tab.screen() == before
 }
 
+test "Enter on a blank hands in unless Shift is held, when it only picks the blank" {
+  (key, expected) =
+    each(("shift+enter", "What did line 5 miss?"), ("ctrl+enter", "Caught: a misread sign"))
+  tab = pip_1_at(:right_marks)
+  tab.press(key)
+  expect heading(tab) == expected
+}
+
+test "a click counts for just the button that it was on, and until that button goes" {
+  tab = pip_1_at(:right_marks)
+  tab.click(hint)
+  tab.click("Number 1")
+  tab.press_in(hint, "enter")
+  expect heading(tab) == "Caught: a misread sign" and score(tab) == "9/10"
+  tab.press("enter")
+  tab.press_in(hint, "enter")
+  expect heading(tab) == "What goes in A1, and why?" and score(tab) == "8/10"
+  tab.click("Cite row 1")
+  tab.press_in("row 1", "enter")
+  expect highlights_just(tab, ["row 1"])
+}
+
 test "Enter on another button presses it, and doesn't hand the marks in" {
   tab = open_tab("/")
   tab.click("Challenge it")
@@ -279,6 +310,15 @@ test "Space after a click on Hint doesn't buy another, until Tab has come back t
   expect score(tab) == "9/10" and tab.texts(css(".hint")) == ["Look out for a misread sign."]
   press_each(tab, "shift+tab tab space")
   expect score(tab) == "8/10"
+}
+
+test "Space after a click on a clue presses it again" {
+  tab = pip_1_at(:choosing)
+  put(tab, "C2", 1)
+  tab.click("Cite row 2")
+  expect highlights_just(tab, ["column C"])
+  tab.press("space")
+  expect highlights_just(tab, ["row 2", "column C"]) and score(tab) == "10/10"
 }
 
 test "however a pointer leaves the focus on Hint, and at any stage, Space does nothing" {

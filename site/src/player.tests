@@ -115,9 +115,28 @@ pub fn catch_the_slip(tab: BrowserTab) {
   tab.click("Finish the grid")
 }
 
+// In this order, each follows from its own row and column.
+const steps_left: List<(Str, Int)> = [
+  ("A1", 1), ("A2", 4), ("C2", 1), ("B2", 2), ("B3", 1), ("C3", 4), ("D4", 1),
+]
+
 pub fn finish_the_grid(tab: BrowserTab) {
-  steps = [("A1", 1), ("A2", 4), ("C2", 1), ("B2", 2), ("B3", 1), ("C3", 4), ("D4", 1)]
-  for (cell, digit) in steps { ink(tab, cell, digit) }
+  for (cell, digit) in steps_left { ink(tab, cell, digit) }
+}
+
+// The first few steps are whichever the hints set up.
+pub fn finish_with_hints(tab: BrowserTab, hints: Int) {
+  for _ in 0..hints {
+    tab.click("Hint, for one mark")
+    (cell, digit) = steps_left.first_where(
+      step => heading(tab) == "What goes in {step.0}, and why?"
+    ) else panic("a hint picks a blank")
+    ink(tab, cell, digit)
+  }
+
+  for (cell, digit) in steps_left {
+    if tab.is_enabled(css(square_at(cell))) { ink(tab, cell, digit) }
+  }
 }
 
 pub type Checkpoint =

@@ -1,8 +1,8 @@
 // A sheet's first score stands, and every later try is practice.
 import test_tabs { BrowserTab, css, open_tab }
 import ./player {
-  catch_the_slip, challenge_with, edit_saved_book, finish_the_grid, heading, open_with, pip_1_at,
-  play_out, score, tick,
+  catch_the_slip, challenge_with, edit_saved_book, finish_the_grid, finish_with_hints, heading,
+  open_with, pip_1_at, play_out, score, tick,
 }
 import ./rules/author { homework_for }
 import ./rules/sheet { Sheet }
@@ -63,6 +63,19 @@ test "a worse second try doesn't lose a gold star" {
   expect tab.texts(css(".sticker text")) == ["9"] and not has_gold_star(tab)
   expect practice(tab) == "This was practice, and you scored 9. Your first score, 10/10, stands."
   expect pile(tab) == ["10/10", "1 of 60 marked, with 1 gold star."]
+}
+
+test "a score of 0 stands too" {
+  tab = open_tab("/")
+  challenge_with(tab, "B2", 3)
+  tab.click("Withdraw")
+  for _ in 0..3 { tab.click("Hint, for one mark") }
+  catch_the_slip(tab)
+  finish_with_hints(tab, 7)
+  expect score(tab) == "0/10" and tab.texts(css(".report dd")) == ["1", "0", "10"]
+  tab.click("Mark it again")
+  expect practice(tab) == "This is practice. Your first score, 0/10, stands."
+  expect pile(tab) == ["0/10", "1 of 60 marked, with 0 gold stars."]
 }
 
 test "a sheet that an earlier release had begun again keeps its score" {

@@ -2,7 +2,7 @@ import test_tabs { css, open_tab }
 import ./desk/mark_book { Entry }
 import ./player {
   board_in, catch_the_slip, challenge_with, edit_saved_book, finish_the_grid, heading, ink,
-  open_with, pip_1_at, play_out, saved_book, score, status, tick,
+  open_with, pip_1_at, play_out, put, saved_book, score, status, tick,
 }
 import ./rules/sheet { Pupil }
 
@@ -22,6 +22,28 @@ test "a reload keeps each stage, and the marks that were lost" {
   tab.reload()
   expect heading(tab) == "Finish the grid: 6 to go" and score(tab) == "9/10"
   expect board_in(tab, "player") == ".... .... .... ...1"
+}
+
+test "a reload drops marks that haven't been handed in, and returns to the first unticked line" {
+  tab = open_tab("/")
+  tick(tab, 4)
+  for _ in 0..2 { tab.click("Previous line") }
+  tab.click("Challenge it")
+  put(tab, "C4", 1)
+  expect heading(tab) == "What did line 3 miss?"
+  expect board_in(tab, "marked") == ".... .... .... ..1."
+  tab.reload()
+  expect heading(tab) == "Does line 5 of 11 follow?" and score(tab) == "10/10"
+  expect board_in(tab, "marked") == ".... .... .... ...."
+}
+
+test "a reload drops a step that hasn't been inked" {
+  tab = pip_1_at(:choosing)
+  put(tab, "A1", 1)
+  expect tab.is_visible("A1, penciled 1")
+  tab.reload()
+  expect heading(tab) == "Caught: a misread sign" and score(tab) == "10/10"
+  expect tab.is_visible("A1, blank")
 }
 
 test "the next sheet starts afresh, and the pile keeps the score" {
