@@ -1,40 +1,22 @@
 import icons { Icon }
 import site
-import widgets/shortcuts
-import ./desk/keys { commands_for }
+import ./keys
 import ./session
 import ./views/book { Book }
 import ./views/help { Help }
 import ./views/notice { Notice }
 import ./views/pile { Pile }
-import ./views/tool { note_tab_press }
 
 const config = site.Config { base: "./" }
 
 view Page() {
   var shows_pile = false
   var shows_help = false
-  var listener = shortcuts.Listener()
 
-  live is_writing = session.open_desk.stage is :challenging(_) | :drafting(_)
-
-  fn press(key: KeyEvent) {
-    if key.key == "Tab" { note_tab_press() }
-
-    // No control has the focus after a click on one that's disabled, or that the click removes.
-    if key.key == "Enter" and key.target_is_self and @is_writing {
-      key.prevent_default()
-      if not key.repeat { session.act(:submit) }
-      return
-    }
-
-    session.act(@listener.press(key, commands_for(session.open_desk)) else return)
-
-    // The focus follows the cursor, since that's where Enter hands an answer in.
-    if @is_writing { Window.focus("cursor") }
-  }
-
-  <div class="desk light" on.keydown={press(event)}>
+  <div
+    class="desk light"
+    on.keydown={keys.press(event, if event.target_is_self { :nowhere } else { :other_control })}
+  >
     <header class="masthead">
       <h1>"Mark the Solver's Homework"</h1>
       <button aria-label="Homework pile" on.click={@shows_pile = true}>

@@ -86,6 +86,15 @@ pub fn Desk.sentences(self) -> List<Sentence> { @marking.homework.working.senten
 
 pub fn Desk.side(self) -> Side { @marking.homework.printed().side }
 
+// The blank that a number would go in. There is one while marks or a step are being written.
+pub fn Desk.cursor(self) -> Cell? {
+  match @stage {
+    :challenging(attempt) => attempt.cursor
+    :drafting(draft) => draft.cell
+    else => none
+  }
+}
+
 // Whether the player's last try has just been shown to be wrong.
 pub fn Desk.is_setback(self) -> Bool {
   match @stage {

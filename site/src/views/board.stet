@@ -1,18 +1,17 @@
 // The puzzle. Cells take the even tracks of a CSS grid, and signs and dots the tracks between them.
-import widgets/shortcuts
 import ../desk/desk { Action }
-import ../desk/keys { typing_commands }
 import ../desk/scene { Scene, Square }
+import ../keys
 import ../rules/clue { Clue }
 import ../rules/grid { Cell, Digit, Side, column_letter }
 import ../rules/wording { listed }
+import ./click_aware_button { ClickAwareButton }
 import ./pen { Numeral, Ring }
-import ./tool { Tool }
 
 pub view Board(side: Side, clues: [Clue], scene: Scene, on.act: Action) {
   <div class="board side-{side}" role="group" aria-label="The grid">
     for square in scene.squares {
-      <Tile square={square} side={side} scene={scene} on.act={on.act(value)}/>
+      <Tile square={square} scene={scene} on.act={on.act(value)}/>
     }
     for i, clue in clues key i {
       if scene.cited.has(clue) {
@@ -25,25 +24,9 @@ pub view Board(side: Side, clues: [Clue], scene: Scene, on.act: Action) {
 
 fn track(position: Int) -> Int { 2 * position + 2 }
 
-view Tile(square: Square, side: Side, scene: Scene, on.act: Action) {
-  var listener = shortcuts.Listener()
-
+view Tile(square: Square, scene: Scene, on.act: Action) {
   live has_cursor = scene.cursor == square.cell
   live jotted = scene.pencil.first_where(jotting => jotting.cell == square.cell)?.digits else []
-
-  // If Enter's repeats counted, the press that picks a square would go on to hand the marks in.
-  fn press_enter(key: KeyEvent) {
-    if key.repeat { return }
-    on.act(if @has_cursor { :submit } else { :select(square.cell) })
-  }
-
-  // Tab brings the focus here without the cursor, so the square is picked before it's typed in.
-  fn type_here(key: KeyEvent) {
-    action = @listener.press(key, typing_commands(side)) else return
-    key.stop_propagation()
-    on.act(:select(square.cell))
-    on.act(action)
-  }
 
   <button
     class="plain square ink-{square.ink.name}"
@@ -55,8 +38,7 @@ view Tile(square: Square, side: Side, scene: Scene, on.act: Action) {
     aria-current={if @has_cursor { "true" }}
     disabled={not scene.open.has(square.cell)}
     on.click={on.act(:select(square.cell))}
-    on.keydown={type_here(event)}
-    on.keydown.enter.prevent={press_enter(event)}
+    on.keydown={keys.press(event, :blank(square.cell))}
   >
     if square.digit is some(digit) {
       if square.ink == :printed { "{digit}" } else { <Numeral digit={digit} key={digit}/> }
@@ -106,7 +88,8 @@ fn tracks_of(clue: Clue) -> (Int, Int) {
 }
 
 view ClueMark(clue: Clue, scene: Scene, on.act: Action) {
-  <Tool
+  <ClickAwareButton
+    focus={:clue_on_board(clue)}
     class="plain clue"
     class.broken={scene.broken == clue}
     style.grid-row={tracks_of(clue).0}
@@ -115,7 +98,6 @@ view ClueMark(clue: Clue, scene: Scene, on.act: Action) {
     aria-pressed={scene.cited.has(clue)}
     disabled={not scene.citable.has(clue)}
     on.click={on.act(:cite(clue))}
-    on.hand_in={on.act(:submit)}
   >
     <svg viewBox="-10 -10 20 20" aria-hidden="true">
       <circle class="halo" r="10"/>
@@ -126,7 +108,7 @@ view ClueMark(clue: Clue, scene: Scene, on.act: Action) {
         :dot(_, _) => <circle class="dot" r="4.5"/>
       }
     </svg>
-  </Tool>
+  </ClickAwareButton>
 }
 
 // A sign points at the smaller number.

@@ -5,8 +5,8 @@ import ../desk/attempt { Attempt }
 import ../desk/desk { Action, Desk }
 import ../desk/draft { Draft }
 import ../rules/marking { Marking, full_marks }
+import ./click_aware_button { ClickAwareButton }
 import ./keypad { Keypad }
-import ./tool { Tool }
 
 // There's a `standing_score` only during practice.
 pub view Note(desk: Desk, standing_score: Int?, next_sheet: Href, on.act: Action) {
@@ -40,15 +40,14 @@ pub view Note(desk: Desk, standing_score: Int?, next_sheet: Href, on.act: Action
       if desk.has_hint() {
         // The second half of a double click may have been meant for the button that was here
         // before.
-        <Tool
+        <ClickAwareButton
+          focus={:hint}
           class="end"
           aria-label="Hint, for one mark"
-          costs_a_mark
           on.click={if event.click_count <= 1 { on.act(:hint) }}
-          on.hand_in={on.act(:submit)}
         >
           "Hint"<small>"−1"</small>
-        </Tool>
+        </ClickAwareButton>
       }
     </footer>
   </section>
@@ -101,16 +100,16 @@ view Drafting(desk: Desk, draft: Draft, on.act: Action) {
 
   <div class="chips" role="group" aria-label="Clues to cite">
     for clue in @offered key clue.label() {
-      <Tool
+      <ClickAwareButton
+        focus={:clue_on_note(clue)}
         class="chip"
         aria-label="Cite {clue.label()}"
         aria-pressed={draft.cites.has(clue)}
         disabled={not draft.can_toggle(clue)}
         on.click={on.act(:cite(clue))}
-        on.hand_in={on.act(:submit)}
       >
         {clue.label()}
-      </Tool>
+      </ClickAwareButton>
     }
   </div>
   <Keypad side={desk.side()} chosen={draft.digit} on.act={on.act(value)}/>
