@@ -5,7 +5,7 @@ import ../rules/homework { Homework }
 import ../rules/lists { have_same_items }
 import ../rules/marking { full_marks }
 import ../rules/search { is_completion, suppose }
-import ../rules/step { Step, max_cites }
+import ../rules/step { Step, answer_is_possible, max_cites }
 import ../rules/wording { listed, named, sentences }
 import ./attempt { Attempt }
 import ./desk { Desk }
@@ -117,10 +117,10 @@ fn on_draft(draft: Draft, grid: Grid) -> Text {
   if draft.digit is some(own) and draft.rebuttal?.at(draft.cell) is some(red) {
     cell = draft.cell.label()
     allowed = "allow {cell} = {red}, as shown in red. No other clue counts."
-    if suppose(grid, draft.cites, draft.cell, own) is none {
-      "That doesn't follow: your clues rule out {cell} = {own}, and {allowed} Think again."
-    } else {
+    if answer_is_possible(grid, Step { cell: draft.cell, digit: own, cites: draft.cites }) {
       "That doesn't follow: your clues also {allowed} Cite others, or think again."
+    } else {
+      "That doesn't follow: your clues rule out {cell} = {own}, and {allowed} Think again."
     }
   } else if draft.cites.size == max_cites {
     "A step can cite only {max_cites} clues. Drop one to cite another."

@@ -8,6 +8,7 @@ import ./puzzle { Puzzle, draw_puzzle, shuffled }
 import ./search { fits, suppose }
 import ./sheet { Pupil, Sheet }
 import ./slip { Kind, Slip, possible_slips, short_kinds }
+import ./step { answer_is_possible }
 import ./vera { is_up_to_standard, long_choice, subtle_slips, veras_homework }
 import ./working { Working }
 
@@ -108,7 +109,7 @@ fn pupils_choice(edit rng: Rng, pupil: Pupil, grid: Grid, links: [Clue]) -> Argu
 pub fn is_writable(grid: Grid, links: [Clue], argument: Argument) -> Bool {
   step = argument.step
   fits(grid, house_clues(grid.side) + links, step.cell, step.digit)
-    and suppose(grid, step.cites, step.cell, step.digit) is not none
+    and answer_is_possible(grid, step)
 }
 
 // Hints come from the answer, so it always takes the step that cites the least.

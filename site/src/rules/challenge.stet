@@ -3,7 +3,9 @@
 import ./clue { Clue }
 import ./grid { Grid }
 import ./search { is_completion, keeps, suppose }
-import ./step { Step, find_counterexample, follows, is_counterexample }
+import ./step {
+  Step, answer_is_possible, find_counterexample, follows, is_counterexample, leaves_answer_possible,
+}
 
 pub type Verdict =
   // The marks, with the rest of the cited cells filled in, are this counterexample.
@@ -25,14 +27,8 @@ pub fn judge(marked: Grid, step: Step) -> Verdict {
   claim if result is :inconclusive { leaves_answer_possible(marked, step) }
 
   if step.cites.first_where(clue => clue.is_broken(marked)) is some(clue) { return :breaks(clue) }
-  if suppose(marked, step.cites, step.cell, step.digit) is not none { return :inconclusive }
+  if answer_is_possible(marked, step) { return :inconclusive }
   :upheld(find_counterexample(marked, step) else return :dead_end)
-}
-
-spec fn leaves_answer_possible(marked: Grid, step: Step) -> Bool {
-  any filling: Grid {
-    is_completion(filling, marked, step.cites) and filling.at(step.cell) == step.digit
-  }
 }
 
 // The player may mark all of a counterexample, or any part of it that rules the answer out.

@@ -9,7 +9,7 @@ import ./long {
 import ./search { suppose }
 import ./sentence { Sentence }
 import ./slip { Slip, imagining }
-import ./step { Step, find_counterexample }
+import ./step { Step, answer_is_possible, find_counterexample }
 
 pub fn long_slips(grid: Grid, links: [Clue], form: Form) -> List<Slip> {
   match form {
@@ -37,7 +37,7 @@ fn misreadings(grid: Grid, cell: Cell, facts: [Fact]) -> List<(Sentence, Digit)>
 // the line's own cell to catch the slip.
 fn telling_mark(grid: Grid, step: Step, left_out: Mark) -> Mark {
   marked = grid.with_digit(left_out.cell, left_out.digit)
-  if suppose(marked, step.cites, step.cell, step.digit) is none { return left_out }
+  if not answer_is_possible(marked, step) { return left_out }
   digit = find_counterexample(marked, step)?.at(step.cell) else return left_out
   Mark { cell: step.cell, digit }
 }

@@ -6,6 +6,7 @@ import ./fact { Fact, digits_left, essential, facts_about, house_fact, order_fac
 import ./grid { Cell, Digit, Grid, Mark }
 import ./long { Form }
 import ./search { fits, suppose }
+import ./step { answer_is_possible }
 
 pub table Kind         | label: Str               | form: Form? {
   overlooked_number    | "an overlooked number"   | none
@@ -48,7 +49,7 @@ pub fn Slip.is_fair(self, grid: Grid, clues: [Clue]) -> Bool {
   step = @argument.step
   @argument.cites_few_enough()
     and fits(grid, clues, step.cell, step.digit)
-    and suppose(grid, step.cites, step.cell, step.digit) is not none
+    and answer_is_possible(grid, step)
     and judge(grid.with_digit(@missed.cell, @missed.digit), step) is :upheld(_)
 }
 

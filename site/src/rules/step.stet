@@ -45,3 +45,17 @@ pub fn find_counterexample(grid: Grid, step: Step) -> Grid? {
 
   none
 }
+
+pub spec fn leaves_answer_possible(grid: Grid, step: Step) -> Bool {
+  any filling: Grid {
+    is_completion(filling, grid, step.cites) and filling.at(step.cell) == step.digit
+  }
+}
+
+// Whether the cited clues can all be obeyed with the step's own number in its cell. That's so of
+// many a step that doesn't follow.
+pub fn answer_is_possible(grid: Grid, step: Step) -> Bool {
+  claim result == leaves_answer_possible(grid, step)
+
+  suppose(grid, step.cites, step.cell, step.digit) is not none
+}

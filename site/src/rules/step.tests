@@ -18,6 +18,12 @@ test "signs and dots work through blanks" {
   expect refutation("... ... ...", "B1", 2, [row(1), dot("A1", "B1"), dot("B1", "C1")]) is none
 }
 
+test "an answer can be possible without following, and impossible without breaking a clue yet" {
+  (digit, is_possible) = each((1, false), (2, true), (3, true), (4, false))
+  step = Step { cell: at("B1"), digit, cites: [less("A1", "B1"), less("B1", "C1")] }
+  expect answer_is_possible(grid_of(".... .... .... ...."), step) == is_possible
+}
+
 // The model below shares nothing with the search. It tries every way to fill a 3 by 3 grid.
 fn model_obeys(numbers: [Int], clue: Clue) -> Bool {
   match clue {
