@@ -33,7 +33,7 @@ spec fn allows_own_number(draft: Draft, grid: Grid) -> Bool {
 
 pub fn guidance(desk: Desk) -> Text {
   // A refused step is told "also" if its clues allow its number, and "rule out" if they don't.
-  claim if desk.stage is :drafting(draft) and draft.rebuttal is not none {
+  claim if desk.stage is :drafting(draft) and draft.red_numbers is not none {
     if allows_own_number(draft, desk.marking.correction.grid) {
       result.starts_with("That doesn't follow: your clues also allow ")
     } else {
@@ -114,7 +114,7 @@ fn on_attempt(attempt: Attempt, step: Step) -> Text {
 }
 
 fn on_draft(draft: Draft, grid: Grid) -> Text {
-  if draft.digit is some(own) and draft.rebuttal?.at(draft.cell) is some(red) {
+  if draft.digit is some(own) and draft.red_numbers?.at(draft.cell) is some(red) {
     cell = draft.cell.label()
     allowed = "allow {cell} = {red}, as shown in red. No other clue counts."
     if answer_is_possible(grid, Step { cell: draft.cell, digit: own, cites: draft.cites }) {

@@ -14,7 +14,7 @@ import ./draft { Draft }
 pub type Stage =
   | reading
   | challenging(Attempt)
-  | caught(counterexample: Grid)
+  | caught(red_numbers: Grid)
   // The player is finishing the grid, and has yet to pick a cell.
   | choosing
   | drafting(Draft)
@@ -34,10 +34,10 @@ pub type Desk {
     @stage is :reading and 0 <= at < @marking.homework.working.sentences(@line).size
   }
   // The stage keeps step with the marking.
-  claim (@stage is :reading | :challenging(_)) == (@marking.counterexample is none)
+  claim (@stage is :reading | :challenging(_)) == (@marking.red_numbers is none)
   claim (@stage is :finished) == @marking.is_finished()
   claim if @marking.is_caught() { @line == @marking.homework.slip_at }
-  claim if @stage is :caught(filling) { @marking.counterexample == filling }
+  claim if @stage is :caught(filling) { @marking.red_numbers == filling }
   // A challenge opens every blank that the line's clues touch, and no other cell.
   claim if @stage is :challenging(attempt) {
     suits(attempt, @marking.homework.working.before(@line), @marking.homework.working.step(@line))
@@ -52,7 +52,7 @@ spec fn suits(attempt: Attempt, grid: Grid, step: Step) -> Bool {
     and grid.has(attempt.cursor)
     and grid.is_blank(attempt.cursor)
     and are_on_separate_blanks(grid, attempt.marks)
-    and attempt.verdict is not some(:upheld(_))
+    and attempt.verdict is not some(:upheld)
 }
 
 spec fn is_drafted_on(draft: Draft, grid: Grid) -> Bool {
@@ -60,7 +60,7 @@ spec fn is_drafted_on(draft: Draft, grid: Grid) -> Bool {
     and grid.is_blank(draft.cell)
     and (draft.digit else 1) <= grid.side
     and draft.cites.size <= 5
-    and if draft.rebuttal is some(filling) {
+    and if draft.red_numbers is some(filling) {
       draft.digit is some(digit)
         and is_tidiest(filling, grid, Step { cell: draft.cell, digit, cites: draft.cites })
     }
@@ -69,7 +69,7 @@ spec fn is_drafted_on(draft: Draft, grid: Grid) -> Bool {
 pub fn Desk.new(marking: Marking) -> Desk {
   claim identical(result.marking, marking)
 
-  filling = marking.counterexample
+  filling = marking.red_numbers
     else return Desk { marking, stage: :reading, line: marking.last_line_read() }
   stage = if marking.correction.steps.is_empty() {
     Stage.caught(filling)
@@ -99,7 +99,7 @@ pub fn Desk.cursor(self) -> Cell? {
 pub fn Desk.is_setback(self) -> Bool {
   match @stage {
     :challenging(attempt) => attempt.verdict is some(:breaks(_) | :dead_end)
-    :drafting(draft) => draft.rebuttal is not none
+    :drafting(draft) => draft.red_numbers is not none
     else => false
   }
 }
@@ -126,7 +126,7 @@ spec fn handed_in(desk: Desk) -> Marking {
   match desk.stage {
     :challenging(attempt) if attempt.verdict is none and attempt.marks.size > 0 =>
       _ = marking.challenge(desk.line, attempt.marks)
-    :drafting(draft) if draft.rebuttal is none and draft.digit is some(digit) =>
+    :drafting(draft) if draft.red_numbers is none and draft.digit is some(digit) =>
       _ = marking.write(Step { cell: draft.cell, digit, cites: draft.cites })
     else => {}
   }
@@ -159,7 +159,7 @@ pub fn Desk.act(edit self, action: Action) {
     :hint => identical(@marking, hinted(old self))
     :start_over if old @stage is :finished => identical(@marking, Marking(@marking.homework))
     :tick => identical(@marking.correction, old @marking.correction)
-      and @marking.counterexample == old @marking.counterexample
+      and @marking.red_numbers == old @marking.red_numbers
     else => identical(@marking, old @marking)
   }
 
@@ -264,7 +264,7 @@ fn after_challenging(
     else => {}
   }
 
-  if attempt.verdict is some(:upheld(filling)) { :caught(filling) } else { :challenging(attempt) }
+  if marking.red_numbers is some(filling) { :caught(filling) } else { :challenging(attempt) }
 }
 
 fn is_open(marking: Marking, cell: Cell) -> Bool { marking.correction.grid.blanks().has(cell) }
@@ -277,10 +277,10 @@ fn after_drafting(edit marking: Marking, take draft: Draft, action: Action) -> S
     :erase => draft.pencil(none)
     :cite(clue) => draft.toggle(clue)
     :submit if draft.ready_step() is some(step) => {
-      if marking.write(step) is not :refuted(_) { return between_steps(marking) }
+      if marking.write(step) != :refuted { return between_steps(marking) }
 
       // This isn't left to the marking, or opening a sheet would search again for each old mistake.
-      draft.rebuttal = tidiest_counterexample(marking.correction.grid, step)
+      draft.red_numbers = tidiest_counterexample(marking.correction.grid, step)
     }
     else => {}
   }

@@ -7,8 +7,8 @@ pub data Draft {
   cell: Cell,
   cites: List<Clue>,
   digit: Digit? = none,
-  // The counterexample to just this digit and these clues, if they've been tried.
-  rebuttal: Grid? = none,
+  // The counterexample that's shown for just this digit and these clues, if they've been refused.
+  red_numbers: Grid? = none,
 }
 
 // Most steps need only the cell's own row and column, so those start out cited.
@@ -21,15 +21,15 @@ pub fn Draft.can_toggle(self, clue: Clue) -> Bool { @cites.has(clue) or @cites.s
 pub fn Draft.toggle(edit self, clue: Clue) {
   if not @can_toggle(clue) { return }
   if @cites.find(clue) is some(i) { @cites.remove(i) } else { @cites.push(clue) }
-  @rebuttal = none
+  @red_numbers = none
 }
 
 pub fn Draft.pencil(edit self, digit: Digit?) {
   @digit = digit
-  @rebuttal = none
+  @red_numbers = none
 }
 
 pub fn Draft.ready_step(self) -> Step? {
-  if @rebuttal is not none { return none }
+  if @red_numbers is not none { return none }
   Step { cell: @cell, digit: try @digit, cites: @cites }
 }

@@ -13,7 +13,7 @@ test "on every sheet, a whole counterexample can be marked and the grid taken up
 
   var marking = at_the_slip(homework)
   expect can_mark_counterexample(Desk(marking), marks)
-  expect marking.challenge(line, marks) == some(:upheld(whole))
+  expect marking.challenge(line, marks) == some(:upheld) and marking.red_numbers == whole
 
   var desk = Desk(marking)
   desk.act(:submit)

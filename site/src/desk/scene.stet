@@ -42,7 +42,7 @@ spec fn number_shown(desk: Desk, cell: Cell) -> Digit? {
     :challenging(attempt) if attempt.mark_at(cell) is some(digit) => digit
     :challenging(_) => working.before(desk.line).at(cell)
     :caught(filling) => filling.at(cell)
-    :drafting(draft) if draft.rebuttal is some(filling) => filling.at(cell)
+    :drafting(draft) if draft.red_numbers is some(filling) => filling.at(cell)
     :drafting(draft) if cell == draft.cell => draft.digit
     :choosing | :drafting(_) | :finished => corrected.at(cell)
   }
@@ -134,12 +134,12 @@ fn of_attempt(desk: Desk, attempt: Attempt) -> Scene {
 fn of_draft(desk: Desk, draft: Draft) -> Scene {
   grid = desk.marking.correction.grid
   var layers: List<(Grid, Ink)> = [(grid, :player)]
-  if draft.rebuttal is some(filling) { layers.push((filling, :supposed)) }
+  if draft.red_numbers is some(filling) { layers.push((filling, :supposed)) }
   if draft.digit is some(digit) { layers.push((grid.with_digit(draft.cell, digit), :penciled)) }
   Scene {
     squares: layered(desk, layers),
     cited: draft.cites,
-    target: draft.rebuttal.map(_ => draft.cell),
+    target: draft.red_numbers.map(_ => draft.cell),
     disputed: draft.digit,
     open: grid.blanks(),
     cursor: draft.cell,

@@ -3,7 +3,7 @@ import ./clue { Clue }
 import ./grid { Grid }
 import ./homework { Answer }
 import ./search { keeps, solves }
-import ./step { Step, find_counterexample, follows, is_counterexample }
+import ./step { Step, find_counterexample, follows, has_counterexample, is_counterexample }
 
 pub type Correction {
   pub readonly answer: Answer,
@@ -17,7 +17,7 @@ pub type Correction {
     if solves(solution, @answer.working.before(0), @answer.clues) { keeps(solution, @grid) }
   }
 
-pub type Ruling = written | refuted(Grid) | out_of_order
+pub type Ruling = written | refuted | out_of_order
 
 pub fn Correction.new(answer: Answer) -> Correction {
   Correction { answer: copy answer, grid: answer.working.before(0), steps: [] }
@@ -31,10 +31,10 @@ pub fn Correction.write(edit self, step: Step) -> Ruling {
 
   claim (result == :out_of_order) == not old @allows(step)
   claim if result != :written { identical(self, old self) }
-  claim if result is :refuted(filling) { is_counterexample(filling, @grid, step) }
+  claim if result == :refuted { not follows(@grid, step) }
 
   if not @allows(step) { return :out_of_order }
-  if find_counterexample(@grid, step) is some(filling) { return :refuted(filling) }
+  if has_counterexample(@grid, step) { return :refuted }
   @grid = @grid.with_digit(step.cell, step.digit)
   @steps.push(step)
   :written

@@ -12,7 +12,7 @@ fn fresh() -> (Correction, Step) {
 
 test "the right number is refuted if it cites nothing, and can't be written twice" {
   var (correction, step) = fresh()
-  expect correction.write(Step { ..step, cites: [] }) is :refuted(_)
+  expect correction.write(Step { ..step, cites: [] }) == :refuted
   expect correction.write(step) == :written
   expect correction.write(step) == :out_of_order
   expect correction.steps == [step]

@@ -14,7 +14,7 @@ fn false_sentences(picture: Str, links: [Clue], form: Form, line: Argument) -> L
 }
 
 fn catches(picture: Str, line: Argument, cell: Str, digit: Digit) -> Bool {
-  verdict_on(picture, line, cell, digit) is some(:upheld(_))
+  verdict_on(picture, line, cell, digit) is some(:upheld)
 }
 
 test "an unforced step" {

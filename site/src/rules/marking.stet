@@ -7,7 +7,8 @@ import ./grid { Cell, Grid, Mark }
 import ./homework { Homework, lines_before_the_slip_are_right }
 import ./lists { have_same_items }
 import ./marks {
-  allow_the_answer, are_on_separate_blanks, has_marks, is_tidiest_with, judge_marks, refute,
+  allow_the_answer, are_on_separate_blanks, has_marks, is_tidiest_with, judge_marks,
+  red_numbers_around, refute,
 }
 import ./search { keeps, solves }
 import ./step { Step, follows, is_counterexample }
@@ -27,7 +28,8 @@ pub type Marking {
   pub readonly correction: Correction,
   pub readonly moves: List<Move> = [],
   pub readonly ticked: Int = 0,
-  pub readonly counterexample: Grid? = none,
+  // The counterexample that's shown for the slip, once that's caught.
+  pub readonly red_numbers: Grid? = none,
   pub readonly failed_challenges: Int = 0,
   pub readonly unsound_steps: Int = 0,
   pub readonly slip_hints: Int = 0,
@@ -35,17 +37,17 @@ pub type Marking {
 }
   claim 0 <= @ticked <= @homework.working.lines.size
   // Only the planted slip can be caught, and only by a real counterexample.
-  claim if @counterexample is some(filling) { refutes_line(filling, @homework, @homework.slip_at) }
+  claim if @red_numbers is some(filling) { refutes_line(filling, @homework, @homework.slip_at) }
   // The correction is of this homework, and waits just before the slip until that's caught.
   claim identical(@correction.answer, @homework.answer)
-  claim if @counterexample is none {
+  claim if @red_numbers is none {
     @correction.grid == @homework.working.before(@homework.slip_at) and @correction.steps.is_empty()
   } else {
     @homework.slip_at <= @ticked
   }
   // Nothing happens without a move to show for it, so saving the moves leaves nothing out.
   claim @moves.size
-    == @ticked + @marks_lost() + @correction.steps.size + one_if(@counterexample is not none)
+    == @ticked + @marks_lost() + @correction.steps.size + one_if(@red_numbers is not none)
   claim @failed_challenges >= 0 and @unsound_steps >= 0 and 0 <= @slip_hints <= 3
 
 spec fn one_if(condition: Bool) -> Int {
@@ -82,7 +84,7 @@ pub fn Marking.replayed(homework: Homework, moves: [Move]) -> Marking {
   marking
 }
 
-pub fn Marking.is_caught(self) -> Bool { @counterexample is not none }
+pub fn Marking.is_caught(self) -> Bool { @red_numbers is not none }
 
 pub fn Marking.is_finished(self) -> Bool { @correction.grid.is_full() }
 
@@ -99,7 +101,7 @@ pub fn Marking.score(self) -> Int {
 
 // A tick is never checked, or ticking each line in turn would find the slip without any thought.
 pub fn Marking.tick(edit self) {
-  spec is_due = old @counterexample is none and old @ticked < old @homework.working.lines.size
+  spec is_due = old @red_numbers is none and old @ticked < old @homework.working.lines.size
   claim @ticked == old @ticked + one_if(is_due)
   claim @moves == old @moves + if is_due { [Move.tick] } else { [] }
   claim identical(self, Marking { ..old self, ticked: @ticked, moves: @moves })
@@ -115,7 +117,7 @@ fn Marking.can_challenge(self, line: Int) -> Bool {
 
 // Until the slip is caught, a challenge can be to any ticked line, or to the one after those.
 pub spec fn Marking.will_hear(self, line: Int, marks: [Mark]) -> Bool {
-  @counterexample is none
+  @red_numbers is none
     and 0 <= line <= @ticked
     and line < @homework.working.lines.size
     and are_on_separate_blanks(@homework.working.before(line), marks)
@@ -129,39 +131,46 @@ pub spec fn Marking.will_uphold(self, line: Int, marks: [Mark]) -> Bool {
 // Returns none if there's nothing to judge, as when the line hasn't been reached.
 pub fn Marking.challenge(edit self, line: Int, marks: [Mark]) -> Verdict? {
   claim (result is not none) == old @will_hear(line, marks)
-  claim (result is some(:upheld(_))) == old @will_uphold(line, marks)
+  claim (result is some(:upheld)) == old @will_uphold(line, marks)
   claim if result is some(verdict) {
     (verdict is :inconclusive)
       == allow_the_answer(@homework.working.before(line), marks, @homework.working.step(line))
   }
 
-  claim if result is some(:upheld(filling)) {
-    line == @homework.slip_at and @counterexample == filling and has_marks(filling, marks)
+  claim if result is some(:upheld) {
+    line == @homework.slip_at and @red_numbers is some(filling) and has_marks(filling, marks)
   } else {
-    @counterexample == old @counterexample
+    @red_numbers == old @red_numbers
   }
 
-  claim if result is some(:upheld(filling)) {
-    is_tidiest_with(filling, @homework.working.before(line), marks, @homework.working.step(line))
+  claim if result is some(:upheld) {
+    @red_numbers is some(filling)
+      and is_tidiest_with(
+        filling,
+        @homework.working.before(line),
+        marks,
+        @homework.working.step(line),
+      )
   }
 
   spec is_charged = result is some(:breaks(_) | :dead_end) and not old @has_challenged(line, marks)
-  spec is_kept = is_charged or result is some(:upheld(_))
+  spec is_kept = is_charged or result is some(:upheld)
   claim @failed_challenges == old @failed_challenges + one_if(is_charged)
   claim @moves == old @moves + if is_kept { [Move.challenge(line, marks)] } else { [] }
   claim identical(self, Marking {
     ..old self,
-    counterexample: @counterexample,
+    red_numbers: @red_numbers,
     failed_challenges: @failed_challenges,
     moves: @moves,
   })
 
-  claim if result is some(:upheld(_)) { @is_caught() and @score() == old @score() }
+  claim if result is some(:upheld) { @is_caught() and @score() == old @score() }
 
   if not @can_challenge(line) { return none }
-  verdict = try judge_marks(@homework.working.before(line), marks, @homework.working.step(line))
+  (grid, step) = (@homework.working.before(line), @homework.working.step(line))
+  verdict = try judge_marks(grid, marks, step)
   match verdict {
-    :upheld(filling) => @counterexample = filling
+    :upheld => @red_numbers = red_numbers_around(grid, marks, step)
     :breaks(_) | :dead_end if not @has_challenged(line, marks) => @failed_challenges += 1
     else => return verdict
   }
@@ -179,7 +188,7 @@ fn Marking.has_challenged(self, line: Int, marks: [Mark]) -> Bool {
 }
 
 pub spec fn Marking.will_judge(self, step: Step) -> Bool {
-  @counterexample is not none and is_in_order(step, @correction.grid, @homework.answer.clues)
+  @red_numbers is not none and is_in_order(step, @correction.grid, @homework.answer.clues)
 }
 
 pub spec fn Marking.will_accept(self, step: Step) -> Bool {
@@ -189,7 +198,7 @@ pub spec fn Marking.will_accept(self, step: Step) -> Bool {
 pub fn Marking.write(edit self, step: Step) -> Ruling {
   claim (result == :written) == old @will_accept(step)
   claim (result == :out_of_order) == not old @will_judge(step)
-  claim if result is :refuted(filling) { is_counterexample(filling, @correction.grid, step) }
+  claim if result == :refuted { not follows(@correction.grid, step) }
   claim if result == :written {
     is_written_in(old @correction.grid, step, @correction.grid)
       and @correction.steps == old @correction.steps + [step]
@@ -197,7 +206,7 @@ pub fn Marking.write(edit self, step: Step) -> Ruling {
     identical(@correction, old @correction)
   }
 
-  spec is_charged = result is :refuted(_) and not old @has_tried(step)
+  spec is_charged = result == :refuted and not old @has_tried(step)
   spec is_kept = is_charged or result == :written
   claim @unsound_steps == old @unsound_steps + one_if(is_charged)
   claim @moves == old @moves + if is_kept { [Move.write(step)] } else { [] }
@@ -212,7 +221,7 @@ pub fn Marking.write(edit self, step: Step) -> Ruling {
 
   if not @is_caught() { return :out_of_order }
   ruling = @correction.write(step)
-  is_new_mistake = ruling is :refuted(_) and not @has_tried(step)
+  is_new_mistake = ruling == :refuted and not @has_tried(step)
   if is_new_mistake { @unsound_steps += 1 }
   if is_new_mistake or ruling == :written { @moves.push(:write(step)) }
   ruling

@@ -34,7 +34,7 @@ test "the grid can't be corrected until the slip is caught" {
   var marking = pip_1s_slip()
   step = Step { cell: at("A1"), digit: 1, cites: [row(1)] }
   expect marking.write(step) == :out_of_order
-  expect marking.challenge(4, [mark("B3", 2)]) is some(:upheld(_))
+  expect marking.challenge(4, [mark("B3", 2)]) is some(:upheld)
   expect marking.write(step) == :written and marking.score() == 10
 }
 
@@ -56,7 +56,7 @@ test "each new hint costs a mark, and the score stops at zero" {
 test "every sheet is caught by the possibility that its last hint gives" {
   homework = homework_for(each_sheet())
   var marking = at_the_slip(homework)
-  expect marking.challenge(homework.slip_at, [homework.slip.missed]) is some(:upheld(_))
+  expect marking.challenge(homework.slip_at, [homework.slip.missed]) is some(:upheld)
 }
 
 test "replaying the moves that were kept gives the same marking" (before: [Move], after: [Move]) {
@@ -104,7 +104,7 @@ fn fault_in(edit marking: Marking, move: Move) -> Text? {
     :challenge(line, marks) => if marking.challenge(line, marks) is some(:breaks(_) | :dead_end) {
       return "line {line}: {marks.map(made => "{made.cell.label()} = {made.digit}").sorted().join(", ")}"
     }
-    :write(step) => if marking.write(step) is :refuted(_) {
+    :write(step) => if marking.write(step) == :refuted {
       cites = step.cites.map(clue => clue.label()).sorted()
       return "{step.cell.label()} = {step.digit} from {cites.join(", ")}"
     }

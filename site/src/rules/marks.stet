@@ -31,16 +31,10 @@ pub spec fn is_tidiest_with(filling: Grid, grid: Grid, marks: [Mark], step: Step
 
 pub fn judge_marks(grid: Grid, marks: [Mark], step: Step) -> Verdict? {
   claim (result is not none) == are_on_separate_blanks(grid, marks)
-  claim if result is some(verdict) { (verdict is :upheld(_)) == refute(grid, marks, step) }
+  claim if result is some(verdict) { (verdict == :upheld) == refute(grid, marks, step) }
   claim if result is some(verdict) {
     (verdict is :inconclusive) == allow_the_answer(grid, marks, step)
   }
-
-  claim if result is some(:upheld(filling)) {
-    has_marks(filling, marks) and is_counterexample(filling, grid, step)
-  }
-
-  claim if result is some(:upheld(filling)) { is_tidiest_with(filling, grid, marks, step) }
 
   marked = try with_marks(grid, marks)
 
@@ -49,8 +43,17 @@ pub fn judge_marks(grid: Grid, marks: [Mark], step: Step) -> Verdict? {
     keeps(filling, marked) == (keeps(filling, grid) and has_marks(filling, marks))
   }
 
-  verdict = judge(marked, step)
-  if verdict is :upheld(_) { Verdict.upheld(tidiest_counterexample(marked, step)) } else { verdict }
+  judge(marked, step)
+}
+
+// The counterexample that's shown for marks that were upheld.
+pub fn red_numbers_around(grid: Grid, marks: [Mark], step: Step) -> Grid {
+  proved require are_on_separate_blanks(grid, marks) and refute(grid, marks, step)
+  claim has_marks(result, marks) and is_counterexample(result, grid, step)
+  claim is_tidiest_with(result, grid, marks, step)
+
+  marked = with_marks(grid, marks) else panic("marks that were upheld are on separate blanks")
+  tidiest_counterexample(marked, step)
 }
 
 // Returns none if a mark is off the grid, too large, or on top of a number.

@@ -50,7 +50,7 @@ pub fn Slip.is_fair(self, grid: Grid, clues: [Clue]) -> Bool {
   @argument.cites_few_enough()
     and fits(grid, clues, step.cell, step.digit)
     and answer_is_possible(grid, step)
-    and judge(grid.with_digit(@missed.cell, @missed.digit), step) is :upheld(_)
+    and judge(grid.with_digit(@missed.cell, @missed.digit), step) == :upheld
 }
 
 // The facts leave two digits for the cell, and the pupil finds a bad reason to drop one.

@@ -29,6 +29,14 @@ pub spec fn follows(grid: Grid, step: Step) -> Bool {
   every filling: Grid { not is_counterexample(filling, grid, step) }
 }
 
+// Judging needs only this yes or no. The counterexample that's shown in red takes a longer search,
+// which is in repeats.stet.
+pub fn has_counterexample(grid: Grid, step: Step) -> Bool {
+  claim result == not follows(grid, step)
+
+  find_counterexample(grid, step) is not none
+}
+
 pub fn find_counterexample(grid: Grid, step: Step) -> Grid? {
   claim (result is none) == follows(grid, step)
   claim if result is some(filling) { is_counterexample(filling, grid, step) }

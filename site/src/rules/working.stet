@@ -4,7 +4,7 @@ import ./clue { Clue }
 import ./grid { Cell, Grid }
 import ./search { keeps }
 import ./sentence { Flaw, Sentence, flaws_in }
-import ./step { Step, find_counterexample }
+import ./step { Step, find_counterexample, has_counterexample }
 
 pub spec fn is_written_in(before: Grid, step: Step, after: Grid) -> Bool {
   after.side == before.side
@@ -43,7 +43,7 @@ pub fn Working.add(edit self, argument: Argument) {
 }
 
 pub fn Working.is_sound_at(self, line: Int) -> Bool {
-  find_counterexample(@before(line), @step(line)) is none
+  not has_counterexample(@before(line), @step(line))
 }
 
 pub fn Working.flaws_at(self, line: Int) -> List<Flaw> { flaws_in(@before(line), @sentences(line)) }
