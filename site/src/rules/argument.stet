@@ -1,10 +1,11 @@
 // The ways in which a pupil argues for a step, and the sound arguments that a grid offers.
-import ./clue { Clue, House, houses_of }
+import ./clue { Clue, House, house_clues, houses_of }
 import ./fact { Fact, Order, digits_left, essential, facts_about, house_fact }
 import ./grid { Cell, Digit, Grid }
 import ./long { Form }
+import ./search { fits }
 import ./sentence { Sentence }
-import ./step { Step, max_cites }
+import ./step { Step, answer_is_possible, max_cites }
 
 // A short reason that cites more than this is too long to be fun to check.
 const most_cites = 4
@@ -50,6 +51,12 @@ pub fn Argument.long_sentences(self) -> List<Sentence> {
 
 pub fn Argument.cites_few_enough(self) -> Bool {
   @step.cites.size <= if @is_long() { max_cites } else { most_cites }
+}
+
+// After a wrong number, even a sound argument can lead to a clash that a pupil would notice.
+pub fn Argument.is_writable(self, grid: Grid, links: [Clue]) -> Bool {
+  fits(grid, house_clues(grid.side) + links, @step.cell, @step.digit)
+    and answer_is_possible(grid, @step)
 }
 
 pub fn sound_arguments(grid: Grid, links: [Clue], cell: Cell) -> List<Argument> {

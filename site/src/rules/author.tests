@@ -7,7 +7,7 @@ import ./grid { Cell, Digit }
 import ./notation { picture_of }
 import ./samples { each_sheet }
 import ./search { suppose }
-import ./sheet { sheets_per_pupil }
+import ./sheet { Pupil, sheets_per_pupil }
 
 fn facts_of(reason: Reason) -> List<Fact> {
   match reason {

@@ -1,21 +1,26 @@
 // What sets Vera's sheets apart from the others.
 import random { Rng }
 import ./argument { Argument }
-import ./author { Plan, draft, is_writable }
 import ./clue { Clue }
 import ./grid { Grid }
 import ./homework { Homework }
 import ./long { Form, choices, long_arguments }
 import ./long_slip { long_slips }
+import ./proposal { Plan, Style, propose, short_choice, short_slips }
 import ./puzzle { shuffled }
 import ./sentence { flaws_in }
 import ./sheet { Pupil, SheetNumber }
 import ./slip { Kind, Slip, short_kinds }
 import ./working { Working }
 
-// Few drafts meet all that's asked of her sheets, and the page has no time to search. So this gives
-// each sheet an attempt for which `veras_draft` succeeds. They were picked for the variety that
-// vera.tests asks of the whole pile.
+// Few attempts meet all that's asked of her sheets, and the page has no time to search. So this
+// gives each sheet one for which `veras_attempt` succeeds. To find the first for sheet 7 from
+// attempt 1 on, run
+//
+//     stet eval site/src/rules/vera.stet --for 10m 'first_good_attempt(7, from: 1)'
+//
+// These aren't all the first, since they were picked for the variety that vera.tests asks of the
+// whole pile. Another number gives another sheet, so don't change one that has been published.
 const good_attempts: List<Int> = [
   76, 114, 59, 193, 32, 21, 0, 77, 6, 4015,
   138, 3830, 5, 62, 179, 1083, 12131, 5, 4, 50655,
@@ -26,12 +31,12 @@ const good_attempts: List<Int> = [
 ]
 
 pub fn veras_homework(number: SheetNumber) -> Homework {
-  veras_draft(number, good_attempts[number - 1]) else panic("this attempt is known to succeed")
+  veras_attempt(number, good_attempts[number - 1]) else panic("this attempt is known to succeed")
 }
 
-pub fn veras_draft(number: SheetNumber, attempt: Int) -> Homework? {
+fn veras_attempt(number: SheetNumber, attempt: Int) -> Homework? {
   var rng = random.stream(1000 + number, attempt)
-  draft(edit rng, :vera, plans()[number - 1])
+  propose(edit rng, :vera, VerasStyle {}, plans()[number - 1])
 }
 
 // Each long kind has twelve sheets, and the short kinds share 24. Every dozen has its slips on
@@ -44,24 +49,43 @@ fn plans() -> List<Plan> {
   for dozen in kinds.chunks(12) {
     luck = shuffled(edit dealer, List.filled_by(12, i => i >= 4))
     for i, kind in dozen {
-      found.push(Plan { kind, is_lucky: luck[i], earliest_line: max(2, i + 1) })
+      found.push(Plan { kind, is_lucky: luck[i], lines_before_slip: :exactly(max(2, i + 1)) })
     }
   }
 
   shuffled(edit dealer, found)
 }
 
+type VerasStyle {}
+
+VerasStyle is Style {
+  fn next_line(self, edit rng: Rng, grid: Grid, links: [Clue]) -> Argument? {
+    long_choice(edit rng, grid, links) else short_choice(edit rng, grid, links)
+  }
+
+  fn slips(self, grid: Grid, links: [Clue], kind: Kind) -> List<Slip> {
+    form = kind.form else return short_slips(grid, links)
+    subtle_slips(grid, links, form)
+  }
+
+  fn is_up_to_standard(self, before_slip: Working) -> Bool {
+    before_slip.before(0).blanks().size >= 18
+      and before_slip.lines.any(line => line.is_long())
+      and not yields_to_houses(before_slip.end())
+  }
+}
+
 // She mostly takes a long line when there's one, so that a long slip has company. Pairs are far
 // easier to come by than the other forms, so she often passes them over. Three cases are the
 // rarest, so they go before two.
-pub fn long_choice(edit rng: Rng, grid: Grid, links: [Clue]) -> Argument? {
+fn long_choice(edit rng: Rng, grid: Grid, links: [Clue]) -> Argument? {
   var forms = shuffled(edit rng, [Form.supposing, Form.cases])
   if rng.below(3) == 0 { forms.insert(0, :pair) }
   if rng.below(5) == 0 { return none }
   for form in forms {
     arguments = shuffled(edit rng, long_arguments(grid, links, form))
     for argument in arguments.sorted_by(line => -line.long_sentences().size) {
-      if is_writable(grid, links, argument) { return argument }
+      if argument.is_writable(grid, links) { return argument }
     }
   }
 
@@ -69,20 +93,12 @@ pub fn long_choice(edit rng: Rng, grid: Grid, links: [Clue]) -> Argument? {
 }
 
 // Miscounting a single house would fool nobody, unless there's a longer list to hide it in.
-pub fn subtle_slips(grid: Grid, links: [Clue], form: Form) -> List<Slip> {
+fn subtle_slips(grid: Grid, links: [Clue], form: Form) -> List<Slip> {
   long_slips(grid, links, form).filter(slip => {
     sentences = slip.argument.long_sentences()
     flaws_in(grid, sentences)
       .all(flaw => sentences[flaw.at].names.size > 1 or sentences[flaw.at].digits.size > 2)
   })
-}
-
-// `working` has the lines before the slip.
-pub fn is_up_to_standard(working: Working, plan: Plan) -> Bool {
-  working.before(0).blanks().size >= 18
-    and working.lines.size == plan.earliest_line
-    and working.lines.any(line => line.is_long())
-    and not yields_to_houses(working.end())
 }
 
 // Whether each blank's own row and column are enough to finish. A number never adds to another

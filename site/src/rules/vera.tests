@@ -5,6 +5,19 @@ import ./step { Step, find_counterexample }
 
 fn sheet_of_hers(number: SheetNumber) -> Homework { homework_for(Sheet { pupil: :vera, number }) }
 
+// This is how one of `good_attempts` is found.
+fn first_good_attempt(number: SheetNumber, from: Int) -> Int {
+  var attempt = from
+  while veras_attempt(number, attempt) is none { attempt += 1 }
+  attempt
+}
+
+test "a search finds a sheet's own attempt, and others that make other sheets" {
+  expect first_good_attempt(7, from: 0) == good_attempts[6]
+  expect veras_attempt(7, first_good_attempt(7, from: 1)) is some(other)
+    and other != sheet_of_hers(7)
+}
+
 // Writes every number that its own row and column would justify, until there are no more.
 fn by_houses_alone(take grid: Grid) -> Grid {
   for _ in 0..grid.blanks().size {
