@@ -6,6 +6,70 @@ pub type Mood = eager | wary | smug | sheepish | delighted
 
 pub data Remark { mood: Mood, words: Text }
 
+pub fn remark_on(desk: Desk, pupil: Pupil) -> Remark {
+  occasion = occasion_of(desk)
+  words = match pupil {
+    :pip | :marnie | :otto => usual_words(occasion, desk.line)
+    :vera => veras_words(occasion, desk.line)
+  }
+
+  Remark { mood: occasion.mood, words }
+}
+
+table Occasion     | mood: Mood {
+  first_line       | :eager
+  solved           | :smug
+  stuck            | :wary
+  middle_line      | :eager
+  failed_challenge | :smug
+  challenged       | :wary
+  caught_lucky     | :sheepish
+  caught_wrong     | :sheepish
+  refused_step     | :smug
+  first_step       | :wary
+  later_step       | :eager
+  high_score       | :delighted
+  low_score        | :smug
+}
+
+fn occasion_of(desk: Desk) -> Occasion {
+  marking = desk.marking
+  is_last_line = desk.line == marking.homework.working.lines.size - 1
+  match desk.stage {
+    :reading if desk.line == 0 => :first_line
+    :reading if is_last_line and marking.homework.working.end().is_full() => :solved
+    :reading if is_last_line => :stuck
+    :reading => :middle_line
+    :challenging(_) if desk.is_setback() => :failed_challenge
+    :challenging(_) => :challenged
+    :caught(_) if marking.homework.is_lucky() => :caught_lucky
+    :caught(_) => :caught_wrong
+    :drafting(_) if desk.is_setback() => :refused_step
+    :choosing | :drafting(_) if marking.correction.steps.is_empty() => :first_step
+    :choosing | :drafting(_) => :later_step
+    :finished if marking.score() >= 7 => :high_score
+    :finished => :low_score
+  }
+}
+
+fn usual_words(occasion: Occasion, line: Int) -> Str {
+  match occasion {
+    :first_line => "Here's my homework. I gave a reason for every number!"
+    :solved => "And it all fits. Full marks, then?"
+    :stuck => "Then I got stuck. I think the puzzle's broken."
+    :middle_line => patter[(line - 1) % patter.size]
+    :failed_challenge => "I don't think that works, actually."
+    :challenged => "Oh? What else could it be?"
+    :caught_lucky => "But I got the right answer… Oh. I see."
+    :caught_wrong => "Oh. So that's why the rest wouldn't come out."
+    :refused_step => "Ooh, can I borrow the red pen?"
+    :first_step => "Go on, then. I'll be checking yours."
+    :later_step => "All right, that follows. What's next?"
+    :high_score => "So that's how it's done! Can I copy it out?"
+    :low_score => "It's harder than it looks, isn't it?"
+  }
+}
+
 const patter: List<Text> = [
   "I'm quite proud of this one.",
   "I did this bit on the bus.",
@@ -16,6 +80,24 @@ const patter: List<Text> = [
   "My sister got the same, so it must be right.",
 ]
 
+fn veras_words(occasion: Occasion, line: Int) -> Str {
+  match occasion {
+    :first_line => "Here's my homework. I've considered every case."
+    :solved => "And it all fits. I rest my case."
+    :stuck => "Here it jams. Either I'm wrong or the puzzle is, so it's the puzzle."
+    :middle_line => veras_patter[(line - 1) % veras_patter.size]
+    :failed_challenge => "Objection overruled."
+    :challenged => "An objection? Let's see your evidence."
+    :caught_lucky => "The conclusion stands! The argument… doesn't."
+    :caught_wrong => "Ah. I withdraw my remarks about the puzzle."
+    :refused_step => "Objection! You've missed a case."
+    :first_step => "Your turn. I shall be cross-examining."
+    :later_step => "I'll allow it. Proceed."
+    :high_score => "Well argued! Would you join the debating team?"
+    :low_score => "Case closed, though not without a struggle."
+  }
+}
+
 const veras_patter: List<Text> = [
   "I put it to you that this one is watertight.",
   "I argued this with the cat. I won.",
@@ -25,60 +107,3 @@ const veras_patter: List<Text> = [
   "I wore out an eraser on this page.",
   "No objections? Then I'll go on.",
 ]
-
-pub fn remark_on(desk: Desk, pupil: Pupil) -> Remark {
-  (mood, usual, veras) = reaction(desk)
-  Remark { mood, words: if pupil == :vera { veras } else { usual } }
-}
-
-// The mood, what most pupils say, and what Vera says.
-fn reaction(desk: Desk) -> (Mood, Text, Text) {
-  marking = desk.marking
-  is_last_line = desk.line == marking.homework.working.lines.size - 1
-  match desk.stage {
-    :reading if desk.line == 0 => (
-      :eager,
-      "Here's my homework. I gave a reason for every number!",
-      "Here's my homework. I've considered every case.",
-    )
-    :reading if is_last_line and marking.homework.working.end().is_full() =>
-      (:smug, "And it all fits. Full marks, then?", "And it all fits. I rest my case.")
-    :reading if is_last_line => (
-      :wary,
-      "Then I got stuck. I think the puzzle's broken.",
-      "Here it jams. Either I'm wrong or the puzzle is, so it's the puzzle.",
-    )
-    :reading => (
-      :eager,
-      patter[(desk.line - 1) % patter.size],
-      veras_patter[(desk.line - 1) % veras_patter.size],
-    )
-    :challenging(_) if desk.is_setback() =>
-      (:smug, "I don't think that works, actually.", "Objection overruled.")
-    :challenging(_) =>
-      (:wary, "Oh? What else could it be?", "An objection? Let's see your evidence.")
-    :caught(_) if marking.homework.is_lucky() => (
-      :sheepish,
-      "But I got the right answer… Oh. I see.",
-      "The conclusion stands! The argument… doesn't.",
-    )
-    :caught(_) => (
-      :sheepish,
-      "Oh. So that's why the rest wouldn't come out.",
-      "Ah. I withdraw my remarks about the puzzle.",
-    )
-    :drafting(_) if desk.is_setback() =>
-      (:smug, "Ooh, can I borrow the red pen?", "Objection! You've missed a case.")
-    :choosing | :drafting(_) if marking.correction.steps.is_empty() =>
-      (:wary, "Go on, then. I'll be checking yours.", "Your turn. I shall be cross-examining.")
-    :choosing | :drafting(_) =>
-      (:eager, "All right, that follows. What's next?", "I'll allow it. Proceed.")
-    :finished if marking.score() >= 7 => (
-      :delighted,
-      "So that's how it's done! Can I copy it out?",
-      "Well argued! Would you join the debating team?",
-    )
-    :finished =>
-      (:smug, "It's harder than it looks, isn't it?", "Case closed, though not without a struggle.")
-  }
-}
