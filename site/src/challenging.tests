@@ -12,7 +12,7 @@ test "the slip is caught by the number that it missed, though its answer was rig
   expect status(tab)
     == "The sign points the other way, so B2 could be 1. "
       + "The answer happens to be right, but it wasn't earned."
-  expect board_in(tab, "supposed") == ".... 41.. .2.. ...."
+  expect board_in(tab, "red") == ".... 41.. .2.. ...."
   expect tab.texts(css(".disputed")) == ["2?"] and score(tab) == "10/10"
 }
 
@@ -24,7 +24,7 @@ test "another counterexample is accepted, even after the line was ticked" {
   put(tab, "A2", 4)
   put(tab, "B3", 2)
   tab.click("Make my case")
-  expect board_in(tab, "supposed") == ".... 41.. .2.. ...."
+  expect board_in(tab, "red") == ".... 41.. .2.. ...."
   expect tab.count(css(".lines li")) == 5
   expect tab.count(css(".lines .tick")) == 4 and tab.count(css(".lines .cross")) == 1
 }

@@ -20,7 +20,7 @@ test "a right number is refused with a counterexample until its sign is cited" {
   tab = pip_1_at(:choosing)
   ink(tab, "C3", 4)
   expect status(tab).starts_with("That doesn't follow: your clues also allow C3 = 1")
-  expect board_in(tab, "supposed") == ".... ..4. .41. ...."
+  expect board_in(tab, "red") == ".... ..4. .41. ...."
   expect score(tab) == "9/10" and tab.is_disabled("Ink it in")
   tab.click("D3 < C3")
   tab.click("Cite column C")
@@ -59,7 +59,7 @@ test "a step that cites nothing is refused, with a red number in just its own ce
   for clue in ["row 1", "column A"] { tab.click(clue) }
   tab.click("Ink it in")
   expect status(tab).starts_with("That doesn't follow: your clues also allow A1 = 2,")
-  expect board_in(tab, "supposed") == "2... .... .... ...." and score(tab) == "9/10"
+  expect board_in(tab, "red") == "2... .... .... ...." and score(tab) == "9/10"
 }
 
 test "a wrong number is never written, and the report counts each kind of mistake" {

@@ -104,7 +104,7 @@ test "a number that's typed after Tab marks the blank that has the focus" {
   expect board_in(tab, "marked") == ".... .... .2.. ...."
   tab.press("enter")
   expect heading(tab) == "Caught: a misread sign" and score(tab) == "10/10"
-  expect board_in(tab, "supposed") == ".... 41.. .2.. ...."
+  expect board_in(tab, "red") == ".... 41.. .2.. ...."
 }
 
 test "Backspace after Tab leaves the mark in the blank before" {

@@ -16,7 +16,7 @@ fn caught(pupil: Str, sheet: Int, line: Int, marks: [(Str, Int)]) -> BrowserTab 
   tab
 }
 
-fn red(tab: BrowserTab) -> Text { board_in(tab, "supposed") }
+fn red(tab: BrowserTab) -> Text { board_in(tab, "red") }
 
 test "Pip 4 has no repeat, and the same red numbers after a reload" {
   tab = caught("pip", 4, 3, [("C1", 1)])

@@ -16,7 +16,7 @@ test "a reload keeps each stage, and the marks that were lost" {
   tab.reload()
   challenge_with(tab, "B2", 1)
   tab.reload()
-  expect board_in(tab, "supposed") == ".... 41.. .2.. ...."
+  expect board_in(tab, "red") == ".... 41.. .2.. ...."
   tab.click("Finish the grid")
   ink(tab, "D4", 1)
   tab.reload()

@@ -11,8 +11,8 @@ fn at_line(line: Int) -> BrowserTab {
   tab
 }
 
-// The penciled squares, in reading order, as in "D3 2 or 4".
-fn pencil(tab: BrowserTab) -> List<Text> {
+// The squares with jottings, in reading order, as in "D3 2 or 4".
+fn jottings(tab: BrowserTab) -> List<Text> {
   var found = List<Text>()
   for piece in tab.screen().split('[') {
     (cell, some(rest)) = piece.cut_text(", blank, with ") else continue
@@ -37,15 +37,15 @@ test "supposing is penciled a sentence at a time, sound or not, and stepping bac
   (before, saved) = (tab.screen(), tab.stored(:local, "mark-book"))
   expect tab.is_disabled("Previous sentence")
   tab.click("Think it through")
-  expect pencil(tab) == [opening]
+  expect jottings(tab) == [opening]
   tab.click("Next sentence")
-  expect pencil(tab) == [supposed]
+  expect jottings(tab) == [supposed]
   tab.click("Next sentence")
-  expect pencil(tab).join(", ") == both
+  expect jottings(tab).join(", ") == both
   tab.click("Previous sentence")
-  expect pencil(tab) == [supposed]
+  expect jottings(tab) == [supposed]
   for _ in 0..3 { tab.click("Next sentence") }
-  expect pencil(tab) == [answer] and tab.is_disabled("Next sentence")
+  expect jottings(tab) == [answer] and tab.is_disabled("Next sentence")
   expect tab.count(css(".false-sentence")) == 0
   press_each(tab, "down up up up up up up")
   expect tab.screen() == before and tab.stored(:local, "mark-book") == saved
@@ -66,26 +66,26 @@ test "the sentence stands out with its clues, and is announced" {
 test "a new case rubs out the last, and a challenge begins with no pencil and no marks" {
   tab = at_line(1)
   press_each(tab, "down down down")
-  expect pencil(tab) == ["D3 4", "E3 3"]
+  expect jottings(tab) == ["D3 4", "E3 3"]
   tab.click("Challenge it")
-  expect pencil(tab).is_empty() and current(tab) == "" and tab.count(css(".stepper")) == 0
+  expect jottings(tab).is_empty() and current(tab) == "" and tab.count(css(".stepper")) == 0
   expect board_in(tab, "marked") == "..... ..... ..... ..... ....."
   expect tab.is_disabled("Make my case") and score(tab) == "10/10"
   tab.click("Withdraw")
-  expect pencil(tab).is_empty() and tab.is_visible("Think it through")
+  expect jottings(tab).is_empty() and tab.is_visible("Think it through")
 }
 
 test "a pair shows both its numbers" {
   tab = open_tab("/?pupil=vera&sheet=1")
   press_each(tab, "down down down down")
-  expect pencil(tab) == ["D1 5", "D3 2 or 4", "D4 2 or 4"]
+  expect jottings(tab) == ["D1 5", "D3 2 or 4", "D4 2 or 4"]
 }
 
 test "leaving the line clears the pencil, and a hint doesn't" {
   tab = at_line(3)
   press_each(tab, "down down")
   tab.click("Hint, for one mark")
-  expect pencil(tab) == ["D3 2"]
+  expect jottings(tab) == ["D3 2"]
   match each("tick", "back", "another line", "reload", "another sheet") {
     "tick" => press_each(tab, "right left")
     "back" => press_each(tab, "left right")
@@ -99,7 +99,7 @@ test "leaving the line clears the pencil, and a hint doesn't" {
   }
 
   expect heading(tab) == "Does line 3 of 15 follow?"
-  expect pencil(tab).is_empty() and current(tab) == ""
+  expect jottings(tab).is_empty() and current(tab) == ""
 }
 
 test "a short line has nothing to step through" {
@@ -121,7 +121,7 @@ test "holding Enter steps just once" {
   tab.key_down("enter")
   tab.key_repeat("enter")
   tab.key_up("enter")
-  expect pencil(tab) == ["D3 2 or 4"]
+  expect jottings(tab) == ["D3 2 or 4"]
 }
 
 test "on a phone, the grid and the buttons are in view together, and the buttons stay put" {
@@ -138,7 +138,7 @@ test "on a phone, the grid and the buttons are in view together, and the buttons
 
   // The button that has the focus has just been disabled.
   tab.press("up")
-  expect pencil(tab) == ["D3 4", "E3 3"]
+  expect jottings(tab) == ["D3 4", "E3 3"]
 }
 
 test "clicking at random in the middle of a long line never breaks the page" {
@@ -164,7 +164,7 @@ test "on a phone, the numbers that are penciled in one square are set apart" {
   )
   tab = on_a_phone(sheet, 1)
   press_each(tab, keys)
-  expect pencil(tab).has("{cell} {digits}")
+  expect jottings(tab).has("{cell} {digits}")
   square = tab.bounding_box(css(square_at(cell)))
   patches = List.filled_by(tab.count(css("{square_at(cell)} .numeral")), i => {
     tab.bounding_box(css("{square_at(cell)} .jotted:nth-child({i + 1})"))

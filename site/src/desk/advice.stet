@@ -6,11 +6,11 @@ import ../rules/lists { have_same_items }
 import ../rules/marking { full_marks }
 import ../rules/search { is_completion, suppose }
 import ../rules/step { Step, answer_is_possible, max_cites }
-import ../rules/wording { listed, named, sentences }
+import ../rules/wording { listed, named, wording_of }
 import ./attempt { Attempt }
 import ./desk { Desk }
 import ./draft { Draft }
-import ./pencil { pencil_after }
+import ./jottings { jottings_after }
 
 pub fn heading(desk: Desk) -> Text {
   homework = desk.marking.homework
@@ -62,10 +62,10 @@ pub fn guidance(desk: Desk) -> Text {
 // What a screen reader is told at each step through a long line.
 pub fn narration(desk: Desk) -> Text {
   at = desk.sentence else return ""
-  words = sentences(desk.marking.homework.working.lines[desk.line])
-  pencil = pencil_after(desk.sentences()[..at + 1])
+  words = wording_of(desk.marking.homework.working.lines[desk.line])
+  jotted = jottings_after(desk.sentences()[..at + 1])
     .map(jotting => "{jotting.cell.label()} is {listed(jotting.digits, "or")}")
-  "Sentence {at + 1} of {words.size}: {words[at]} In pencil: {pencil.join(", and ")}."
+  "Sentence {at + 1} of {words.size}: {words[at]} In pencil: {jotted.join(", and ")}."
 }
 
 pub fn on_practice(desk: Desk, standing_score: Int) -> Text {
@@ -156,7 +156,7 @@ fn diagnosis(homework: Homework) -> Text {
 fn false_sentence(homework: Homework) -> Text {
   flaw = homework.flaw else panic("a long slip has a false sentence")
   argument = homework.working.lines[homework.slip_at]
-  sentence = argument.long_sentences()[flaw.at]
+  sentence = argument.sentences()[flaw.at]
   other = flaw.exception.at(sentence.cell) else panic("an exception fills the sentence's cell")
   ordinal = ["first", "second", "third", "fourth", "fifth", "sixth"][flaw.at]
   case = sentence.supposed.map(mark => "with a {mark.digit} in {mark.cell.label()}, ") else ""

@@ -273,8 +273,8 @@ fn after_drafting(edit marking: Marking, take draft: Draft, action: Action) -> S
   match action {
     :withdraw => return :choosing
     :select(cell) if cell != draft.cell and is_open(marking, cell) => draft = Draft(cell)
-    :enter(digit) => draft.pencil(digit)
-    :erase => draft.pencil(none)
+    :enter(digit) => draft.set_digit(digit)
+    :erase => draft.set_digit(none)
     :cite(clue) => draft.toggle(clue)
     :submit if draft.ready_step() is some(step) => {
       if marking.write(step) != :refuted { return between_steps(marking) }

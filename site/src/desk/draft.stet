@@ -24,7 +24,7 @@ pub fn Draft.toggle(edit self, clue: Clue) {
   @red_numbers = none
 }
 
-pub fn Draft.pencil(edit self, digit: Digit?) {
+pub fn Draft.set_digit(edit self, digit: Digit?) {
   @digit = digit
   @red_numbers = none
 }

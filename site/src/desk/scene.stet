@@ -6,13 +6,15 @@ import ../rules/step { Step }
 import ./attempt { Attempt }
 import ./desk { Desk }
 import ./draft { Draft }
-import ./pencil { Jotting, pencil_after }
+import ./jottings { Jotting, jottings_after }
 
+// `red` is for the red numbers, and `penciled` for the number of a step that isn't inked yet. The
+// description is what a screen reader says.
 pub table Ink | description: Str {
   printed     | "printed"
   pupil       | "the pupil's"
   marked      | "marked"
-  supposed    | "supposed"
+  red         | "supposed"
   penciled    | "penciled"
   player      | "your"
 }
@@ -30,8 +32,8 @@ pub data Scene {
   open: List<Cell> = [],
   cursor: Cell? = none,
   citable: List<Clue> = [],
-  // This is kept apart from the squares' numbers, so that it can't be taken for one.
-  pencil: List<Jotting> = [],
+  // These are kept apart from the squares' numbers, so that they can't be taken for them.
+  jottings: List<Jotting> = [],
 }
 
 spec fn number_shown(desk: Desk, cell: Cell) -> Digit? {
@@ -69,7 +71,7 @@ pub fn scene_of(desk: Desk) -> Scene {
     else => result.cited == desk.marking.homework.working.step(desk.line).cites
   }
 
-  claim if desk.sentence is none { result.pencil.is_empty() }
+  claim if desk.sentence is none { result.jottings.is_empty() }
 
   // Any of the puzzle's clues can be cited while there's room, and dropped again.
   claim if desk.stage is :drafting(draft) {
@@ -90,7 +92,7 @@ pub fn scene_of(desk: Desk) -> Scene {
     :reading => about(step, layered(desk, [(working.before(desk.line + 1), :pupil)]))
     :challenging(attempt) => of_attempt(desk, attempt)
     :caught(filling) => Scene {
-      ..about(step, layered(desk, [(filling, :supposed)])),
+      ..about(step, layered(desk, [(filling, :red)])),
       disputed: step.digit,
     }
     :choosing | :finished => Scene {
@@ -105,14 +107,14 @@ fn about(step: Step, squares: List<Square>) -> Scene {
   Scene { squares, cited: step.cites, target: step.cell }
 }
 
-// The line's answer is taken off the grid, since the pencil may need its cell.
+// The line's answer is taken off the grid, since a jotting may need its cell.
 fn of_sentence(desk: Desk, at: Int) -> Scene {
   sentences = desk.sentences()
   Scene {
     ..about(desk.step(), layered(desk, [])),
     cited: sentences[at].names,
     disputed: desk.step().digit,
-    pencil: pencil_after(sentences[..at + 1]),
+    jottings: jottings_after(sentences[..at + 1]),
   }
 }
 
@@ -134,7 +136,7 @@ fn of_attempt(desk: Desk, attempt: Attempt) -> Scene {
 fn of_draft(desk: Desk, draft: Draft) -> Scene {
   grid = desk.marking.correction.grid
   var layers: List<(Grid, Ink)> = [(grid, :player)]
-  if draft.red_numbers is some(filling) { layers.push((filling, :supposed)) }
+  if draft.red_numbers is some(filling) { layers.push((filling, :red)) }
   if draft.digit is some(digit) { layers.push((grid.with_digit(draft.cell, digit), :penciled)) }
   Scene {
     squares: layered(desk, layers),

@@ -7,8 +7,8 @@ import ./search { fits }
 import ./sentence { Sentence }
 import ./step { Step, answer_is_possible, max_cites }
 
-// A short reason that cites more than this is too long to be fun to check.
-const most_cites = 4
+// A short line that cites more than this is too long to be fun to check.
+const max_short_line_cites = 4
 
 // Whether an "if" leads from the clue to the answer, as it should, or from the answer to the clue.
 pub type Direction = forward | backward
@@ -45,12 +45,12 @@ fn Reason.mentions(self, cell: Cell) -> List<Clue> {
 pub fn Argument.is_long(self) -> Bool { @reason is :long(_, _) }
 
 // A short line has none, since its words aren't judged one sentence at a time.
-pub fn Argument.long_sentences(self) -> List<Sentence> {
+pub fn Argument.sentences(self) -> List<Sentence> {
   if @reason is :long(_, sentences) { sentences } else { [] }
 }
 
 pub fn Argument.cites_few_enough(self) -> Bool {
-  @step.cites.size <= if @is_long() { max_cites } else { most_cites }
+  @step.cites.size <= if @is_long() { max_cites } else { max_short_line_cites }
 }
 
 // After a wrong number, even a sound argument can lead to a clash that a pupil would notice.

@@ -1,13 +1,13 @@
 import ./notation { at, dot, grid_of, less }
 import ./step { find_counterexample }
-import ./wording { sentences }
+import ./wording { wording_of }
 
 // Every sound argument for A1 in words, each of which the search has to agree with.
 fn said_of_a1(picture: Str, links: [Clue]) -> List<Text> {
   grid = grid_of(picture)
   found = sound_arguments(grid, links, at("A1"))
   for argument in found { expect find_counterexample(grid, argument.step) is none }
-  found.map(argument => sentences(argument).join(" "))
+  found.map(argument => wording_of(argument).join(" "))
 }
 
 test "a cell that's still open has no argument" {

@@ -3,7 +3,7 @@ import ./marks { judge_marks }
 import ./notation { at, column, dot, grid_of, less, row }
 import ./sentence { flaws_in }
 import ./step { find_counterexample }
-import ./wording { sentences }
+import ./wording { wording_of }
 
 // The long line that the position offers in these words. All that it offers have to be sound.
 fn offered(picture: Str, links: [Clue], form: Form, words: Str) -> Argument {
@@ -11,10 +11,10 @@ fn offered(picture: Str, links: [Clue], form: Form, words: Str) -> Argument {
   lines = long_arguments(grid, links, form)
   for line in lines {
     expect find_counterexample(grid, line.step) is none
-    expect flaws_in(grid, line.long_sentences()).is_empty()
+    expect flaws_in(grid, line.sentences()).is_empty()
   }
 
-  lines.first_where(line => sentences(line).join(" ") == words) else panic("it isn't offered")
+  lines.first_where(line => wording_of(line).join(" ") == words) else panic("it isn't offered")
 }
 
 pub fn verdict_on(picture: Str, line: Argument, cell: Str, digit: Digit) -> Verdict? {

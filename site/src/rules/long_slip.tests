@@ -10,7 +10,7 @@ fn false_sentences(picture: Str, links: [Clue], form: Form, line: Argument) -> L
   expect long_slips(grid, links, form)
     .any(slip => slip.argument == line and slip.is_fair(grid, links))
   expect not long_arguments(grid, links, form).has(line)
-  flaws_in(grid, line.long_sentences()).map(flaw => flaw.at + 1)
+  flaws_in(grid, line.sentences()).map(flaw => flaw.at + 1)
 }
 
 fn catches(picture: Str, line: Argument, cell: Str, digit: Digit) -> Bool {
@@ -35,7 +35,7 @@ test "a missed case" {
 test "a line with a false sentence and no counterexample is neither sound nor a slip" {
   (grid, line) = (grid_of("..... 2.... 4.... ..... .4..."), cases_example())
   links = [dot("A1", "B1")]
-  expect flaws_in(grid, line.long_sentences()).map(flaw => flaw.at) == [0]
+  expect flaws_in(grid, line.sentences()).map(flaw => flaw.at) == [0]
   expect find_counterexample(grid, line.step) is none
   expect not long_arguments(grid, links, :cases).has(line)
   expect not long_slips(grid, links, :cases)

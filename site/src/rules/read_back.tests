@@ -7,7 +7,7 @@ import ./lists { have_same_items }
 import ./notation { at }
 import ./sentence { Sentence, flaws_in }
 import ./sheet { Sheet }
-import ./wording { sentences }
+import ./wording { wording_of }
 
 fn is_named(clue: Clue, text: Str, cites: [Clue]) -> Bool {
   (a, b, kind) = match clue {
@@ -83,7 +83,7 @@ test "read as words, every sentence of Vera's is true, but for one in a long sli
     if not line.is_long() { continue }
     (grid, step) = (homework.working.before(i), line.step)
     var read = List<Sentence>()
-    for text in sentences(line) {
+    for text in wording_of(line) {
       expect text.words().list().size <= 18
       read.push(read_back(grid, text, step.cites, read, step.cell))
     }

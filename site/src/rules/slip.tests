@@ -1,12 +1,12 @@
 import ./notation { at, grid_of, less }
-import ./wording { sentences }
+import ./wording { wording_of }
 
 // The fair slips of one kind for A1, in words, each with what it missed.
 fn slips_in_a1(picture: Str, links: [Clue], kind: Kind) -> List<Text> {
   grid = grid_of(picture)
   slips = possible_slips(grid, links, at("A1"))
   slips.filter(slip => slip.kind == kind and slip.is_fair(grid, links)).map(slip => {
-    "{sentences(slip.argument).join(" ")} ({slip.missed.cell.label()} = {slip.missed.digit})"
+    "{wording_of(slip.argument).join(" ")} ({slip.missed.cell.label()} = {slip.missed.digit})"
   })
 }
 

@@ -84,7 +84,7 @@ fn long_choice(edit rng: Rng, grid: Grid, links: [Clue]) -> Argument? {
   if rng.below(5) == 0 { return none }
   for form in forms {
     arguments = shuffled(edit rng, long_arguments(grid, links, form))
-    for argument in arguments.sorted_by(line => -line.long_sentences().size) {
+    for argument in arguments.sorted_by(line => -line.sentences().size) {
       if argument.is_writable(grid, links) { return argument }
     }
   }
@@ -95,7 +95,7 @@ fn long_choice(edit rng: Rng, grid: Grid, links: [Clue]) -> Argument? {
 // Miscounting a single house would fool nobody, unless there's a longer list to hide it in.
 fn subtle_slips(grid: Grid, links: [Clue], form: Form) -> List<Slip> {
   long_slips(grid, links, form).filter(slip => {
-    sentences = slip.argument.long_sentences()
+    sentences = slip.argument.sentences()
     flaws_in(grid, sentences)
       .all(flaw => sentences[flaw.at].names.size > 1 or sentences[flaw.at].digits.size > 2)
   })

@@ -76,7 +76,7 @@ test "the slips are shared out as they should be, and no form gives one away" {
 fn has_form(line: Argument, form: Form) -> Bool { line.reason is :long(its, _) and its == form }
 
 fn variety(line: Argument) -> Text {
-  for sentence in line.long_sentences() {
+  for sentence in line.sentences() {
     match sentence.role {
       :closing_cases(count) => return "{count} cases"
       :clashing(_, :taken(_)) => return "a clash with a house"

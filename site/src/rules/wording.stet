@@ -1,12 +1,13 @@
-// Puts an argument into a pupil's words. Slips go through the same code, so their style can't give
-// them away.
+// Puts an argument into a pupil's words. Slips go through the same code as sound lines, though some
+// wordings, such as "only if", still come only or mostly in slips.
 import ./argument { Argument, Direction }
 import ./clue { Clue, House }
 import ./fact { Fact, Ground }
 import ./grid { Cell, Digit }
 import ./sentence { Sentence }
 
-pub fn sentences(argument: Argument) -> List<Text> {
+// The words of each sentence, in order.
+pub fn wording_of(argument: Argument) -> List<Text> {
   (cell, digit) = (argument.step.cell.label(), argument.step.digit)
   match argument.reason {
     :only_number(facts) => facts.map(observation) + ["That leaves only {digit}."]

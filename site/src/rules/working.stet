@@ -28,7 +28,7 @@ pub fn Working.new(start: Grid) -> Working { Working { lines: [], grids: [start]
 
 pub fn Working.step(self, line: Int) -> read Step { @lines[line].step }
 
-pub fn Working.sentences(self, line: Int) -> List<Sentence> { @lines[line].long_sentences() }
+pub fn Working.sentences(self, line: Int) -> List<Sentence> { @lines[line].sentences() }
 
 pub fn Working.before(self, line: Int) -> read Grid { @grids[line] }
 

@@ -41,7 +41,7 @@
 .ink-pupil { color: var(--blue-pen); }
 .ink-player { color: var(--green-pen); }
 .ink-penciled { --nib: 4; color: var(--faded); }
-.ink-marked, .ink-supposed { color: var(--red-pen); }
+.ink-marked, .ink-red { color: var(--red-pen); }
 
 /* A line that's being thought through is the only thing that's drawn in dots. */
 .jotting { --nib: 7; position: absolute; inset: 9%; color: var(--violet-pencil); }
@@ -57,7 +57,7 @@
 .several .jotted:last-child { left: 58%; }
 .square .several .jotted :global(svg) { scale: 1.45; }
 
-.square:enabled, .ink-supposed { border-style: dashed; }
+.square:enabled, .ink-red { border-style: dashed; }
 .square:enabled:hover { background: white; }
 .square[aria-current] { outline: none; border-style: solid; background: white; box-shadow: 0 0 0 3px var(--print); }
 

@@ -26,7 +26,7 @@ fn track(position: Int) -> Int { 2 * position + 2 }
 
 view Tile(square: Square, scene: Scene, on.act: Action) {
   live has_cursor = scene.cursor == square.cell
-  live jotted = scene.pencil.first_where(jotting => jotting.cell == square.cell)?.digits else []
+  live jotted = scene.jottings.first_where(jotting => jotting.cell == square.cell)?.digits else []
 
   <button
     class="plain square ink-{square.ink.name}"

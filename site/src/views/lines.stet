@@ -1,7 +1,7 @@
 // The written working, on ruled paper.
 import ../desk/desk { Action, Desk }
 import ../rules/step { Step }
-import ../rules/wording { full_name, sentences }
+import ../rules/wording { full_name, wording_of }
 import ./pen { Cross, Tick }
 import ./stepper { Stepper }
 
@@ -57,7 +57,7 @@ view PupilsLine(desk: Desk, line: Int, on.act: Action) {
       >
         {placement(@argument.step)}
       </button>
-      for at, words in sentences(@argument) key at {
+      for at, words in wording_of(@argument) key at {
         " "
         <span
           class.thought={@is_current and desk.sentence == at}

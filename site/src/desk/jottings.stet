@@ -1,4 +1,4 @@
-// What's penciled on the grid while a long line is thought through. It's drawn from the sentences
+// What's jotted on the grid while a long line is thought through. It's drawn from the sentences
 // alone, true or false, so a slip looks like any other line.
 import ../rules/grid { Cell, Digit }
 import ../rules/sentence { Sentence }
@@ -7,19 +7,19 @@ import ../rules/sentence { Sentence }
 pub data Jotting { cell: Cell, digits: List<Digit> }
 
 // What stands once these sentences have been read. Only the last one's case is still open.
-pub fn pencil_after(read: [Sentence]) -> List<Jotting> {
+pub fn jottings_after(read: [Sentence]) -> List<Jotting> {
   case = read.last()?.supposed
-  var pencil = Map<Cell, List<Digit>>()
+  var jotted = Map<Cell, List<Digit>>()
   for sentence in read {
     if sentence.supposed is some(mark) {
       if mark != case { continue }
-      pencil[mark.cell] = [mark.digit]
+      jotted[mark.cell] = [mark.digit]
     }
 
     // These two only rule numbers out, and have none to write.
     if sentence.role is :clashing(_, _) | :using_up(_, _) { continue }
-    pencil[sentence.cell] = sentence.digits
+    jotted[sentence.cell] = sentence.digits
   }
 
-  pencil.map((cell, digits) => Jotting { cell, digits })
+  jotted.map((cell, digits) => Jotting { cell, digits })
 }

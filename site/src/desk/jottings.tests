@@ -6,38 +6,38 @@ import ../rules/sheet { Sheet }
 import ./desk { Action, Desk }
 import ./scene { scene_of }
 
-// The pencil at each sentence, written as "A1=23 B1=4".
-fn pencils(line: Argument) -> List<Text> {
-  sentences = line.long_sentences()
+// The jottings at each sentence, written as "A1=23 B1=4".
+fn jotted(line: Argument) -> List<Text> {
+  sentences = line.sentences()
   List.filled_by(sentences.size, i => {
-    pencil_after(sentences[..i + 1])
+    jottings_after(sentences[..i + 1])
       .map(jotting => "{jotting.cell.label()}={jotting.digits.map(digit => "{digit}").join("")}")
       .join(" ")
   })
 }
 
-expect pencils(supposing_example()) == ["A1=23", "A1=3", "A1=3 B1=4", "A1=3 B1=4", "A1=2"]
-expect pencils(cases_example()) == ["A1=13", "A1=1 B1=2", "A1=3 B1=2", "A1=13 B1=2"]
-expect pencils(pair_example()) == ["A1=23", "A1=23 B1=23", "A1=23 B1=23", "A1=23 B1=23 C1=1"]
+expect jotted(supposing_example()) == ["A1=23", "A1=3", "A1=3 B1=4", "A1=3 B1=4", "A1=2"]
+expect jotted(cases_example()) == ["A1=13", "A1=1 B1=2", "A1=3 B1=2", "A1=13 B1=2"]
+expect jotted(pair_example()) == ["A1=23", "A1=23 B1=23", "A1=23 B1=23", "A1=23 B1=23 C1=1"]
 
 test "every long line, slip or not, can be stepped through and back, and pencils only blanks" {
   homework = homework_for(Sheet { pupil: :vera, number: each(1..=60) })
   var desk = Desk(Marking(homework))
   for line in homework.working.lines {
-    (before, sentences) = (copy desk, line.long_sentences())
+    (before, sentences) = (copy desk, line.sentences())
     for i, sentence in sentences {
       desk.act(:next_sentence)
       scene = scene_of(desk)
       expect desk.sentence == i and scene.cited == sentence.names
-      expect scene.pencil == pencil_after(sentences[..i + 1])
-      expect scene.pencil.all(
+      expect scene.jottings == jottings_after(sentences[..i + 1])
+      expect scene.jottings.all(
         jotting => scene.squares.any(square => square.cell == jotting.cell and square.digit is none)
       )
     }
 
     desk.act(:next_sentence)
     for _ in sentences { desk.act(:previous_sentence) }
-    expect desk == before and scene_of(desk).pencil.is_empty()
+    expect desk == before and scene_of(desk).jottings.is_empty()
     desk.act(:tick)
   }
 }
