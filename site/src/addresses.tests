@@ -117,7 +117,7 @@ test "the message is in view on a small screen, at whatever stage the sheet open
   tab.resize(width, height)
   tab.visit("/?pupil=vera")
   wait(1s)
-  notice = tab.bounding_box(css("#bad-address"))
+  notice = tab.bounding_box(css("#mistyped_address"))
   expect -1.0 < notice.y and notice.y + notice.height <= tab.bounding_box(css(".book")).y
   expect not tab.overflows_horizontally(css("html"))
 }

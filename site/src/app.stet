@@ -26,20 +26,12 @@ view Page() {
         <Icon name={icons.circle_help}/><span class="wide-only">"How to mark"</span>
       </button>
     </header>
-    if session.shows_loss {
-      <Notice id="loss" dismiss_label="Dismiss this message" on.dismiss={session.dismiss_loss()}>
-        "Your saved marking couldn't be read, so a new mark book has been started."
-      </Notice>
-    }
-    if session.shows_bad_address {
+    for message in session.messages {
       <Notice
-        id="bad-address"
-        dismiss_label="Dismiss the message about the address"
-        on.dismiss={session.dismiss_bad_address()}
-      >
-        "That address named no sheet. "
-        "This is {session.open_sheet.pupil.title}'s sheet {session.open_sheet.number}."
-      </Notice>
+        message={message}
+        open_sheet={session.open_sheet}
+        on.dismiss={session.dismiss(message)}
+      />
     }
     <Book
       sheet={session.open_sheet}

@@ -75,7 +75,7 @@ test "the message comes into view on a phone, and covers none of the book" {
   expect tab.bounding_box(css(".book")).y < 0.0
   tab.store(:local, "mark-book", "not a mark book")
   wait(1s)
-  notice = tab.bounding_box(css("#loss"))
+  notice = tab.bounding_box(css("#unreadable_book"))
   expect -1.0 < notice.y and notice.y + notice.height <= tab.bounding_box(css(".book")).y
   expect not tab.overflows_horizontally(css("html"))
 }
