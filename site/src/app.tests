@@ -1,7 +1,18 @@
 import test_tabs { css, open_tab }
-import ./player { catch_the_slip }
+import ./player { catch_the_slip, heading, score, tick }
 
 with test_tabs
+
+test "the example in README.md runs as shown" {
+  tab = open_tab("/")
+  expect tab.address() == "/?pupil=pip&sheet=1"
+  tick(tab, 4)
+  expect tab.has_text(css("#current-line"), "B2 is greater than A2")
+  for button in ["Challenge it", "Number 1", "Make my case"] { tab.click(button) }
+  expect heading(tab) == "Caught: a misread sign" and tab.is_visible("B2, supposed 1")
+  for button in ["Finish the grid", "A1, blank", "Number 1", "Ink it in"] { tab.click(button) }
+  expect heading(tab) == "Finish the grid: 6 to go" and score(tab) == "10/10"
+}
 
 test "clicking at random never breaks the page" {
   set_time_limit(120s)
